@@ -1,0 +1,20 @@
+// Literal text and the final cursor.
+import snippets { Snippet }
+
+test "the cursor is at the end unless it's marked" {
+  expect Snippet([]).to_snippet_text() == "$0"
+  expect Snippet([:text("f()")]).to_snippet_text() == "f()$0"
+  expect Snippet([:text("f("), :cursor, :text(")")]).to_snippet_text() == "f($0)"
+}
+
+test "a second cursor is refused" {
+  expect Snippet([:cursor, :text("x"), :cursor]) fails :second_cursor
+}
+
+test "text that looks like a stop is escaped" {
+  expect Snippet([:text(`${1:é} $HOME a|b,c \`)]).to_snippet_text() == `\${1:é\} \$HOME a|b,c \\$0`
+}
+
+test "a digit after the cursor doesn't join its number" {
+  expect Snippet([:cursor, :text(""), :text("7")]).to_snippet_text() == `${0}7`
+}
