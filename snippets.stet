@@ -10,16 +10,31 @@ import ./core/template { Template }
 pub type Part =
   // Literal text. No character in it is special.
   | text(Text)
+  // A blank that starts out holding some text, which may be empty.
+  | blank(name: Text, default: Text)
+  // A blank whose default is made of parts, such as other blanks.
+  | nested(name: Text, default: List<Part>)
+  // A blank that offers a list, and starts out holding the first option.
+  | choice(name: Text, options: List<Text>)
   // Where the cursor ends up, after the last blank.
   | cursor
 
 // Why a list of parts doesn't make a snippet.
-pub type Problem = second_cursor
+pub type Problem =
+  | duplicate_name(Text)
+  | no_options(Text)
+  | empty_option(Text)
+  | second_cursor
+  | cursor_in_default
 
 Problem is Shown {
   fn text(self) -> Text {
     match self {
+      :duplicate_name(name) => "two blanks are named \"{name}\""
+      :no_options(name) => "the choice \"{name}\" has no options"
+      :empty_option(name) => "the choice \"{name}\" has an empty option"
       :second_cursor => "a snippet can mark only one final cursor"
+      :cursor_in_default => "the final cursor can't be inside a default"
     }
   }
 }

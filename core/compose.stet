@@ -1,20 +1,66 @@
 // Turns an author's parts into a template.
 
 import ../snippets { Part, Problem }
-import ./template { Piece, Template }
+import ./template { Blank, Content, Piece, Template }
+
+// The blanks that have been met so far, in visiting order.
+type Draft { blanks: List<Blank> = [], names: Map<Text, Size> = Map() }
+
+// The pieces of a snippet's body or of one default.
+type Run { is_default: Bool, pieces: List<Piece> = [], cursor: Size? = none }
 
 pub fn compose(parts: [Part]) -> Template fails Problem {
-  var pieces = List<Piece>(), cursor: Size? = none
-  for part in parts {
-    match part {
-      :text(text) => if not text.is_empty() { pieces.push(:text(text)) }
-      :cursor => {
-        if cursor is not none { fail :second_cursor }
-        cursor = pieces.size
-      }
-    }
-  }
+  var draft = Draft {}, body = Run { is_default: false }
+  for part in parts { draft.add(part, edit body) }
 
-  after = pieces.split_off(cursor else pieces.size)
-  Template { before: pieces, after }
+  after = body.pieces.split_off(body.cursor else body.pieces.size)
+  Template { before: body.pieces, after, blanks: draft.blanks }
+}
+
+fn Draft.add(edit self, part: Part, edit run: Run) fails Problem {
+  match part {
+    :text(text) => run.add_text(text)
+    :blank(name, default) => @add_blank(name, [:text(default)], edit run)
+    :nested(name, default) => @add_blank(name, default, edit run)
+    :choice(name, options) => @add_choice(name, options, edit run)
+    :cursor => run.mark_cursor()
+  }
+}
+
+fn Draft.add_blank(edit self, name: Str, parts: [Part], edit run: Run) fails Problem {
+  // A blank is visited before those in its default, so it takes its place in the list first.
+  index = @declare(name, :default([]))
+  var default = Run { is_default: true }
+  for part in parts { @add(part, edit default) }
+  @blanks[index].content = :default(default.pieces)
+  run.pieces.push(:blank(index))
+}
+
+fn Draft.add_choice(edit self, name: Str, options: [Text], edit run: Run) fails Problem {
+  // Snippet text has no way to write either of these. An editor would insert the raw syntax.
+  if options.is_empty() { fail :no_options(name) }
+  if options.any(option => option.is_empty()) { fail :empty_option(name) }
+
+  run.pieces.push(:blank(@declare(name, :choice(copy options))))
+}
+
+fn Draft.declare(edit self, name: Str, take content: Content) -> Size fails Problem {
+  // Linking two blanks because their names match would be a guess. That's what a mirror asks for.
+  if @names.has(name) { fail :duplicate_name(name) }
+
+  index = @blanks.size
+  @names[name] = index
+  @blanks.push(Blank { name, content })
+  index
+}
+
+fn Run.add_text(edit self, text: Str) {
+  if not text.is_empty() { @pieces.push(:text(text)) }
+}
+
+fn Run.mark_cursor(edit self) fails Problem {
+  // Typing over the default would delete the cursor's place, and a mirror would repeat it.
+  if @is_default { fail :cursor_in_default }
+  if @cursor is not none { fail :second_cursor }
+  @cursor = @pieces.size
 }

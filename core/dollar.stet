@@ -1,21 +1,46 @@
 // Writes a template as dollar-sign snippet text.
 
-import ./template { Piece, Template }
+import ./template { Blank, Piece, Template }
 
 const special_in_text = ascii_set("$}\\")
 
+// An editor keeps the backslash of a `\$` or a `\}` in an option, so those aren't escaped there.
+const special_in_option = ascii_set(",|\\")
+
 pub fn write(template: Template) -> Text {
   var out = List<u8>()
-  write_pieces(edit out, template.before)
+  write_pieces(edit out, template.before, template.blanks)
   write_bare_stop(edit out, 0, template.after)
-  write_pieces(edit out, template.after)
+  write_pieces(edit out, template.after, template.blanks)
   out.into_text() else panic("escaping never splits a character")
 }
 
-fn write_pieces(edit out: List<u8>, pieces: [Piece]) {
-  for piece in pieces {
+fn write_pieces(edit out: List<u8>, pieces: [Piece], blanks: [Blank]) {
+  for at, piece in pieces {
     match piece {
       :text(text) => write_escaped(edit out, text, special_in_text)
+      :blank(index) => write_blank(edit out, index, blanks, pieces[at + 1..])
+    }
+  }
+}
+
+fn write_blank(edit out: List<u8>, index: Size, blanks: [Blank], following: [Piece]) {
+  number = index + 1
+  match blanks[index].content {
+    :default([]) => write_bare_stop(edit out, number, following)
+    :default(pieces) => {
+      out.extend("$\{{number}:")
+      write_pieces(edit out, pieces, blanks)
+      out.push('}')
+    }
+    :choice(options) => {
+      out.extend("$\{{number}|")
+      for at, option in options {
+        if at > 0 { out.push(',') }
+        write_escaped(edit out, option, special_in_option)
+      }
+
+      out.extend("|}")
     }
   }
 }
