@@ -16,12 +16,16 @@ pub type Part =
   | nested(name: Text, default: List<Part>)
   // A blank that offers a list, and starts out holding the first option.
   | choice(name: Text, options: List<Text>)
+  // Repeats the text of this snippet's blank of that name, which may come earlier or later.
+  | mirror(name: Text)
   // Where the cursor ends up, after the last blank.
   | cursor
 
 // Why a list of parts doesn't make a snippet.
 pub type Problem =
   | duplicate_name(Text)
+  | unknown_name(Text)
+  | contains_own_mirror(Text)
   | no_options(Text)
   | empty_option(Text)
   | second_cursor
@@ -31,6 +35,8 @@ Problem is Shown {
   fn text(self) -> Text {
     match self {
       :duplicate_name(name) => "two blanks are named \"{name}\""
+      :unknown_name(name) => "no blank is named \"{name}\""
+      :contains_own_mirror(name) => "the default of \"{name}\" contains its own mirror"
       :no_options(name) => "the choice \"{name}\" has no options"
       :empty_option(name) => "the choice \"{name}\" has an empty option"
       :second_cursor => "a snippet can mark only one final cursor"

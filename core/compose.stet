@@ -1,10 +1,18 @@
 // Turns an author's parts into a template.
 
 import ../snippets { Part, Problem }
+import ./cycles
+import ./numbering
 import ./template { Blank, Content, Piece, Template }
 
-// The blanks that have been met so far, in visiting order.
-type Draft { blanks: List<Blank> = [], names: Map<Text, Size> = Map() }
+type Draft {
+  // The blanks that have been met so far, in visiting order.
+  blanks: List<Blank> = [],
+  names: Map<Text, Size> = Map(),
+  // A mirror may come before its blank, so it starts as a blank of its own. This has the name that
+  // each such blank stands for.
+  stand_ins: Map<Size, Text> = Map(),
+}
 
 // The pieces of a snippet's body or of one default.
 type Run { is_default: Bool, pieces: List<Piece> = [], cursor: Size? = none }
@@ -14,7 +22,27 @@ pub fn compose(parts: [Part]) -> Template fails Problem {
   for part in parts { draft.add(part, edit body) }
 
   after = body.pieces.split_off(body.cursor else body.pieces.size)
-  Template { before: body.pieces, after, blanks: draft.blanks }
+  var template = Template { before: body.pieces, after, blanks: take draft.blanks }
+  resolve_mirrors(edit template, draft.stand_ins, draft.names)
+  numbering.close_gaps(edit template)
+  if cycles.find(template.blanks) is some(index) {
+    fail :contains_own_mirror(template.blanks[index].name else panic("a mirror needs a name"))
+  }
+
+  template
+}
+
+fn resolve_mirrors(edit template: Template, stand_ins: Map<Size, Text>, names: Map<Text, Size>)
+    fails Problem {
+  for _, name in stand_ins {
+    if not names.has(name) { fail :unknown_name(name) }
+  }
+
+  template.edit_pieces(piece => {
+    if piece.index() is some(index) and stand_ins.get(index) is some(name) {
+      piece = :mirror(names[name])
+    }
+  })
 }
 
 fn Draft.add(edit self, part: Part, edit run: Run) fails Problem {
@@ -23,6 +51,11 @@ fn Draft.add(edit self, part: Part, edit run: Run) fails Problem {
     :blank(name, default) => @add_blank(name, [:text(default)], edit run)
     :nested(name, default) => @add_blank(name, default, edit run)
     :choice(name, options) => @add_choice(name, options, edit run)
+    :mirror(name) => {
+      index = @add_unnamed()
+      @stand_ins[index] = name
+      run.pieces.push(:blank(index))
+    }
     :cursor => run.mark_cursor()
   }
 }
@@ -52,6 +85,11 @@ fn Draft.declare(edit self, name: Str, take content: Content) -> Size fails Prob
   @names[name] = index
   @blanks.push(Blank { name, content })
   index
+}
+
+fn Draft.add_unnamed(edit self) -> Size {
+  @blanks.push(Blank { name: none, content: :default([]) })
+  @blanks.size - 1
 }
 
 fn Run.add_text(edit self, text: Str) {

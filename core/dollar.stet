@@ -20,6 +20,7 @@ fn write_pieces(edit out: List<u8>, pieces: [Piece], blanks: [Blank]) {
     match piece {
       :text(text) => write_escaped(edit out, text, special_in_text)
       :blank(index) => write_blank(edit out, index, blanks, pieces[at + 1..])
+      :mirror(index) => write_bare_stop(edit out, index + 1, pieces[at + 1..])
     }
   }
 }

@@ -1,11 +1,46 @@
 // The form in which a finished snippet is kept.
 
-// A blank is named by its index in the template's list.
-pub type Piece = text(Text) | blank(Size)
+// A blank is named by its index in the template's list. Its content is kept there and nowhere else,
+// so a mirror can't come to differ from it.
+pub type Piece = text(Text) | blank(Size) | mirror(Size)
 
 pub type Content = default(List<Piece>) | choice(List<Text>)
-pub data Blank { name: Text, content: Content }
+pub data Blank { name: Text?, content: Content }
 
 // The final cursor stands between `before` and `after`, so there's always exactly one. The blanks
 // are in visiting order, so the one at index i is stop i + 1.
 pub data Template { before: List<Piece>, after: List<Piece>, blanks: List<Blank> }
+
+// Returns the index of the blank that this piece shows.
+pub fn Piece.index(self) -> Size? {
+  match self {
+    :text(_) => none
+    :blank(index) | :mirror(index) => index
+  }
+}
+
+pub fn Piece.renumber(edit self, new_index: fn(Size) -> Size) {
+  match edit self {
+    :text(_) => {}
+    :blank(index) | :mirror(index) => index = new_index(index)
+  }
+}
+
+// Returns the pieces of the default. A choice has none.
+pub fn Blank.pieces(self) -> [Piece] {
+  match @content {
+    :default(pieces) => pieces
+    :choice(_) => []
+  }
+}
+
+// Calls `change` on each piece of the body, and then on those of each default.
+pub fn Template.edit_pieces(edit self, change: fn(edit Piece)) {
+  for edit piece in @before { change(edit piece) }
+  for edit piece in @after { change(edit piece) }
+  for edit blank in @blanks {
+    if edit blank.content is :default(pieces) {
+      for edit piece in pieces { change(edit piece) }
+    }
+  }
+}
