@@ -4,7 +4,13 @@ pub module
 
 import ./core/compose
 import ./core/dollar
+import ./core/plain
 import ./core/template { Template }
+
+pub type Plain = plain.Plain
+pub type Stop = plain.Stop
+pub type Range = plain.Range
+pub type Unit = plain.Unit
 
 // What a snippet is made of.
 pub type Part =
@@ -54,3 +60,8 @@ pub fn Snippet.new(parts: [Part]) -> Snippet fails Problem {
 
 // Returns dollar-sign snippet text, as the Language Server Protocol defines it.
 pub fn Snippet.to_snippet_text(self) -> Text { dollar.write(@template) }
+
+// Returns the text that the user would first see, and where its stops are, for an editor that has
+// no snippet support. The unit has no default, since a wrong one only shows up in text outside
+// ASCII.
+pub fn Snippet.to_plain(self, unit: Unit) -> Plain { plain.write(@template, unit) }

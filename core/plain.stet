@@ -1,0 +1,82 @@
+// Writes a template as plain text, with the ranges of its stops.
+
+import ./template { Blank, Piece, Template }
+
+// What a position counts. VS Code, JavaScript and most language clients count UTF-16 code units.
+pub type Unit = bytes | utf16 | code_points
+
+// From `start` up to `end`, counted from the beginning of the text. An empty blank has them equal.
+pub data Range { start: Size, end: Size }
+
+pub data Stop {
+  number: Int,
+  // The name that the outermost snippet has for this blank, if it has one.
+  name: Text?,
+  // What to select when the user gets here.
+  range: Range,
+  // What to keep equal to it, from left to right.
+  mirrors: List<Range>,
+  // This is empty unless the blank is a choice.
+  options: List<Text>,
+}
+
+// The stops are in visiting order, and the cursor comes after the last of them.
+pub data Plain { text: Text, stops: List<Stop>, cursor: Size }
+
+// Where one blank has been written so far.
+type Places { own: Range? = none, mirrors: List<Range> = [] }
+
+type Writer { unit: Unit, text: Text = "", position: Size = 0, places: List<Places> }
+
+pub fn write(template: Template, unit: Unit) -> Plain {
+  var writer = Writer { unit, places: List.filled(template.blanks.size, Places {}) }
+  writer.write_pieces(template.before, template.blanks, in_mirror: false)
+  cursor = writer.position
+  writer.write_pieces(template.after, template.blanks, in_mirror: false)
+
+  var stops = List<Stop>()
+  for index, blank in template.blanks { stops.push(stop_for(index, blank, writer.places[index])) }
+
+  Plain { text: writer.text, stops, cursor }
+}
+
+fn stop_for(index: Size, blank: Blank, places: Places) -> Stop {
+  Stop {
+    number: index + 1,
+    name: blank.name,
+    range: places.own else panic("every blank has a place in the text"),
+    mirrors: places.mirrors,
+    options: if blank.content is :choice(options) { options } else { [] },
+  }
+}
+
+// A mirror repeats the blanks in its default too, and each such copy is a mirror as well.
+fn Writer.write_pieces(edit self, pieces: [Piece], blanks: [Blank], in_mirror: Bool) {
+  for piece in pieces {
+    match piece {
+      :text(text) => @write_text(text)
+      :blank(index) => @write_blank(index, blanks, is_mirror: in_mirror)
+      :mirror(index) => @write_blank(index, blanks, is_mirror: true)
+    }
+  }
+}
+
+fn Writer.write_blank(edit self, index: Size, blanks: [Blank], is_mirror: Bool) {
+  start = @position
+  match blanks[index].content {
+    :default(pieces) => @write_pieces(pieces, blanks, in_mirror: is_mirror)
+    :choice(options) => @write_text(options[0])
+  }
+
+  range = Range { start, end: @position }
+  if is_mirror { @places[index].mirrors.push(range) } else { @places[index].own = range }
+}
+
+fn Writer.write_text(edit self, text: Str) {
+  @text.add(text)
+  @position += match @unit {
+    :bytes => text.size
+    :utf16 => text.utf16_size()
+    :code_points => text.char_count()
+  }
+}
