@@ -26,6 +26,10 @@ pub type Part =
   | mirror(name: Text)
   // Where the cursor ends up, after the last blank.
   | cursor
+  // Another snippet. Its blanks are visited here, in its own order, and their names stay private.
+  // If it marks a cursor, that's visited after them. The last such cursor outside any default is
+  // the final one, unless this snippet marks its own.
+  | insert(Snippet)
 
 // Why a list of parts doesn't make a snippet.
 pub type Problem =

@@ -15,14 +15,17 @@ type Draft {
 }
 
 // The pieces of a snippet's body or of one default.
-type Run { is_default: Bool, pieces: List<Piece> = [], cursor: Size? = none }
+type Run { is_default: Bool, pieces: List<Piece> = [], cursor: Cursor = :unmarked }
+
+// The position of the piece that will become the final cursor. Until then each cursor is an empty
+// blank, and those that lose stay that way.
+type Cursor = unmarked | inserted(Size) | own(Size)
 
 pub fn compose(parts: [Part]) -> Template fails Problem {
   var draft = Draft {}, body = Run { is_default: false }
   for part in parts { draft.add(part, edit body) }
 
-  after = body.pieces.split_off(body.cursor else body.pieces.size)
-  var template = Template { before: body.pieces, after, blanks: take draft.blanks }
+  var template = body.into_template(take draft.blanks)
   resolve_mirrors(edit template, draft.stand_ins, draft.names)
   numbering.close_gaps(edit template)
   if cycles.find(template.blanks) is some(index) {
@@ -56,7 +59,8 @@ fn Draft.add(edit self, part: Part, edit run: Run) fails Problem {
       @stand_ins[index] = name
       run.pieces.push(:blank(index))
     }
-    :cursor => run.mark_cursor()
+    :cursor => run.add_own_cursor(@add_unnamed())
+    :insert(snippet) => @insert(snippet.template, edit run)
   }
 }
 
@@ -75,6 +79,16 @@ fn Draft.add_choice(edit self, name: Str, options: [Text], edit run: Run) fails 
   if options.any(option => option.is_empty()) { fail :empty_option(name) }
 
   run.pieces.push(:blank(@declare(name, :choice(copy options))))
+}
+
+fn Draft.insert(edit self, take inner: Template, edit run: Run) {
+  first = @blanks.size
+  inner.edit_pieces(piece => piece.renumber(index => first + index))
+  for blank in inner.blanks { @blanks.push(Blank { name: none, content: blank.content }) }
+
+  run.pieces.extend(inner.before)
+  if inner.is_cursor_marked { run.add_inserted_cursor(@add_unnamed()) }
+  run.pieces.extend(inner.after)
 }
 
 fn Draft.declare(edit self, name: Str, take content: Content) -> Size fails Problem {
@@ -96,9 +110,24 @@ fn Run.add_text(edit self, text: Str) {
   if not text.is_empty() { @pieces.push(:text(text)) }
 }
 
-fn Run.mark_cursor(edit self) fails Problem {
+fn Run.add_own_cursor(edit self, index: Size) fails Problem {
   // Typing over the default would delete the cursor's place, and a mirror would repeat it.
   if @is_default { fail :cursor_in_default }
-  if @cursor is not none { fail :second_cursor }
-  @cursor = @pieces.size
+  if @cursor is :own(_) { fail :second_cursor }
+  @cursor = :own(@pieces.size)
+  @pieces.push(:blank(index))
+}
+
+fn Run.add_inserted_cursor(edit self, index: Size) {
+  if @cursor is not :own(_) { @cursor = :inserted(@pieces.size) }
+  @pieces.push(:blank(index))
+}
+
+fn Run.into_template(take self, take blanks: List<Blank>) -> Template {
+  match @cursor {
+    :unmarked => Template { before: @pieces, after: [], is_cursor_marked: false, blanks }
+    :inserted(at) | :own(at) => {
+      Template { before: @pieces[..at], after: @pieces[at + 1..], is_cursor_marked: true, blanks }
+    }
+  }
 }

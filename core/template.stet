@@ -9,7 +9,13 @@ pub data Blank { name: Text?, content: Content }
 
 // The final cursor stands between `before` and `after`, so there's always exactly one. The blanks
 // are in visiting order, so the one at index i is stop i + 1.
-pub data Template { before: List<Piece>, after: List<Piece>, blanks: List<Blank> }
+pub data Template {
+  before: List<Piece>,
+  after: List<Piece>,
+  // This is false if the cursor is only at the end for want of a mark.
+  is_cursor_marked: Bool,
+  blanks: List<Blank>,
+}
 
 // Returns the index of the blank that this piece shows.
 pub fn Piece.index(self) -> Size? {

@@ -1,0 +1,47 @@
+// One snippet placed inside another.
+import snippets { Snippet }
+
+fn tag() -> Snippet {
+  Snippet([:text("<"), :blank("name", "p"), :text("></"), :mirror("name"), :text(">")])
+}
+
+fn call() -> Snippet {
+  Snippet([:blank("name", "f"), :text("("), :cursor, :text(")")])
+}
+
+test "an inner snippet's stops are renumbered, and so are those after it" {
+  outer = Snippet([:blank("first", ""), :insert(tag()), :blank("last", "")])
+  expect outer.to_snippet_text() == `$1<${2:p}></$2>$3$0`
+}
+
+test "blanks aren't linked by having the same name, or by coming from the same snippet" {
+  outer = Snippet([:blank("name", "x"), :insert(tag()), :insert(tag()), :mirror("name")])
+  expect outer.to_snippet_text() == `${1:x}<${2:p}></$2><${3:p}></$3>$1$0`
+  expect outer.to_plain(:bytes).stops.map(stop => stop.name) == ["name", none, none]
+}
+
+test "an inner snippet's names can't be mirrored from outside" {
+  expect Snippet([:insert(tag()), :mirror("name")]) fails :unknown_name("name")
+}
+
+test "the outer snippet's cursor is final wherever it stands" {
+  expect Snippet([:insert(call()), :cursor]).to_snippet_text() == `${1:f}($2)$0`
+  expect Snippet([:cursor, :insert(call())]).to_snippet_text() == `$0${1:f}($2)`
+}
+
+test "without one, the last inner cursor is final" {
+  two = Snippet([:insert(call()), :insert(call()), :insert(tag())])
+  expect two.to_snippet_text() == `${1:f}($2)${3:f}($0)<${4:p}></$4>`
+  expect Snippet([:insert(two), :text(";")]).to_snippet_text()
+    == `${1:f}($2)${3:f}($0)<${4:p}></$4>;`
+}
+
+test "an inner cursor is still visited after that snippet's blanks" {
+  repeat = Snippet([:text("do "), :cursor, :text(" while "), :blank("test", "")])
+  expect Snippet([:insert(repeat), :blank("next", ""), :cursor]).to_snippet_text()
+    == "do $2 while $1$3$0"
+}
+
+test "a cursor that's inserted into a default is never final" {
+  expect Snippet([:nested("value", [:insert(call())])]).to_snippet_text() == `${1:${2:f}($3)}$0`
+}
