@@ -30,11 +30,22 @@ pub type Part =
   // If it marks a cursor, that's visited after them. The last such cursor outside any default is
   // the final one, unless this snippet marks its own.
   | insert(Snippet)
+  // The same, but some of its blanks are tied to names in this snippet.
+  | insert_linked(Snippet, List<Link>)
+
+// Ties a blank of an inserted snippet, by its `inner` name, to a name in the `outer` snippet.
+pub type Link =
+  // The inner blank gives up its default, and repeats the outer one.
+  | mirror(inner: Text, outer: Text)
+  // The inner blank becomes one of the outer snippet's own, so that others can mirror it.
+  | expose(inner: Text, outer: Text)
 
 // Why a list of parts doesn't make a snippet.
 pub type Problem =
   | duplicate_name(Text)
   | unknown_name(Text)
+  | unknown_inner_name(Text)
+  | linked_twice(Text)
   | contains_own_mirror(Text)
   | no_options(Text)
   | empty_option(Text)
@@ -46,6 +57,8 @@ Problem is Shown {
     match self {
       :duplicate_name(name) => "two blanks are named \"{name}\""
       :unknown_name(name) => "no blank is named \"{name}\""
+      :unknown_inner_name(name) => "the inserted snippet has no blank named \"{name}\""
+      :linked_twice(name) => "the inserted snippet's blank \"{name}\" is linked twice"
       :contains_own_mirror(name) => "the default of \"{name}\" contains its own mirror"
       :no_options(name) => "the choice \"{name}\" has no options"
       :empty_option(name) => "the choice \"{name}\" has an empty option"

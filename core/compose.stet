@@ -1,6 +1,6 @@
 // Turns an author's parts into a template.
 
-import ../snippets { Part, Problem }
+import ../snippets { Link, Part, Problem }
 import ./cycles
 import ./numbering
 import ./template { Blank, Content, Piece, Template }
@@ -9,8 +9,8 @@ type Draft {
   // The blanks that have been met so far, in visiting order.
   blanks: List<Blank> = [],
   names: Map<Text, Size> = Map(),
-  // A mirror may come before its blank, so it starts as a blank of its own. This has the name that
-  // each such blank stands for.
+  // A mirror may come before its blank, so it starts as a blank of its own, as does one that's made
+  // by a link. This has the name that each such blank stands for.
   stand_ins: Map<Size, Text> = Map(),
 }
 
@@ -28,8 +28,11 @@ pub fn compose(parts: [Part]) -> Template fails Problem {
   var template = body.into_template(take draft.blanks)
   resolve_mirrors(edit template, draft.stand_ins, draft.names)
   numbering.close_gaps(edit template)
-  if cycles.find(template.blanks) is some(index) {
-    fail :contains_own_mirror(template.blanks[index].name else panic("a mirror needs a name"))
+  rehome_orphans(edit template)
+  if cycles.find(template.blanks) is some(cycle) {
+    // Inserted snippets have no cycles, so it took a name in this one to close this.
+    names = cycle.filter_map(index => copy template.blanks[index].name)
+    fail :contains_own_mirror(names.first() else panic("a cycle has a named blank"))
   }
 
   template
@@ -48,6 +51,22 @@ fn resolve_mirrors(edit template: Template, stand_ins: Map<Size, Text>, names: M
   })
 }
 
+// A link drops the inner blank's default, and with it the place of any blank in there. If that
+// blank still has mirrors, one of them becomes its place.
+fn rehome_orphans(edit template: Template) {
+  var has_place = List.filled(template.blanks.size, false)
+  template.edit_pieces(piece => {
+    if piece is :blank(index) { has_place[index] = true }
+  })
+
+  template.edit_pieces(piece => {
+    if piece is :mirror(index) and not has_place[index] {
+      has_place[index] = true
+      piece = :blank(index)
+    }
+  })
+}
+
 fn Draft.add(edit self, part: Part, edit run: Run) fails Problem {
   match part {
     :text(text) => run.add_text(text)
@@ -60,7 +79,8 @@ fn Draft.add(edit self, part: Part, edit run: Run) fails Problem {
       run.pieces.push(:blank(index))
     }
     :cursor => run.add_own_cursor(@add_unnamed())
-    :insert(snippet) => @insert(snippet.template, edit run)
+    :insert(snippet) => @insert(snippet.template, [], edit run)
+    :insert_linked(snippet, links) => @insert(snippet.template, links, edit run)
   }
 }
 
@@ -81,24 +101,49 @@ fn Draft.add_choice(edit self, name: Str, options: [Text], edit run: Run) fails 
   run.pieces.push(:blank(@declare(name, :choice(copy options))))
 }
 
-fn Draft.insert(edit self, take inner: Template, edit run: Run) {
+fn Draft.insert(edit self, take inner: Template, links: [Link], edit run: Run) fails Problem {
   first = @blanks.size
   inner.edit_pieces(piece => piece.renumber(index => first + index))
-  for blank in inner.blanks { @blanks.push(Blank { name: none, content: blank.content }) }
+
+  var inner_names = Map<Text, Size>()
+  for blank in inner.blanks {
+    if blank.name is some(name) { inner_names[name] = @blanks.size }
+    @blanks.push(Blank { name: none, content: blank.content })
+  }
+
+  for link in links { @link(link, inner_names) }
 
   run.pieces.extend(inner.before)
   if inner.is_cursor_marked { run.add_inserted_cursor(@add_unnamed()) }
   run.pieces.extend(inner.after)
 }
 
+fn Draft.link(edit self, link: Link, inner_names: Map<Text, Size>) fails Problem {
+  match link {
+    :mirror(inner, outer) => @stand_ins[@find_unlinked(inner, inner_names)] = outer
+    :expose(inner, outer) => @name_blank(@find_unlinked(inner, inner_names), outer)
+  }
+}
+
+fn Draft.find_unlinked(self, name: Str, inner_names: Map<Text, Size>) -> Size fails Problem {
+  index = inner_names.get(name) else fail :unknown_inner_name(name)
+  if @stand_ins.has(index) or @blanks[index].name is not none { fail :linked_twice(name) }
+  index
+}
+
 fn Draft.declare(edit self, name: Str, take content: Content) -> Size fails Problem {
+  index = @blanks.size
+  @blanks.push(Blank { name: none, content })
+  @name_blank(index, name)
+  index
+}
+
+fn Draft.name_blank(edit self, index: Size, name: Str) fails Problem {
   // Linking two blanks because their names match would be a guess. That's what a mirror asks for.
   if @names.has(name) { fail :duplicate_name(name) }
 
-  index = @blanks.size
   @names[name] = index
-  @blanks.push(Blank { name, content })
-  index
+  @blanks[index].name = name
 }
 
 fn Draft.add_unnamed(edit self) -> Size {

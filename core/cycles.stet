@@ -4,29 +4,32 @@ import ./template { Blank }
 
 type Mark = unseen | open | clear
 
-// Returns the index of a blank that's inside its own default, directly or by way of other blanks.
-pub fn find(blanks: [Blank]) -> Size? {
-  var marks = List.filled(blanks.size, Mark.unseen)
+// The open blanks are those on the path, where each one's default shows the next.
+type Search { marks: List<Mark>, path: List<Size> = [] }
+
+// Returns the indexes of some blanks whose defaults each show the next, and the last the first.
+pub fn find(blanks: [Blank]) -> List<Size>? {
+  var search = Search { marks: List.filled(blanks.size, Mark.unseen) }
   for index in 0..blanks.size {
-    if search(index, blanks, edit marks) is some(found) { return found }
+    if search.visit(index, blanks) is some(cycle) { return cycle }
   }
 
   none
 }
 
-fn search(index: Size, blanks: [Blank], edit marks: [Mark]) -> Size? {
-  match marks[index] {
+fn Search.visit(edit self, index: Size, blanks: [Blank]) -> List<Size>? {
+  match @marks[index] {
     :clear => return none
-    :open => return index
-    :unseen => marks[index] = :open
+    :open => return @path[(@path.find(index) else panic("an open blank is on the path"))..]
+    :unseen => @marks[index] = :open
   }
 
+  @path.push(index)
   for piece in blanks[index].pieces() {
-    if piece.index() is some(inner) and search(inner, blanks, edit marks) is some(found) {
-      return found
-    }
+    if piece.index() is some(inner) and @visit(inner, blanks) is some(cycle) { return cycle }
   }
 
-  marks[index] = :clear
+  _ = @path.pop()
+  @marks[index] = :clear
   none
 }

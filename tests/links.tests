@@ -1,0 +1,91 @@
+// Links between the blanks of different snippets.
+import snippets { Link, Part, Snippet }
+
+fn tag() -> Snippet {
+  Snippet([:text("<"), :blank("name", "p"), :text("></"), :mirror("name"), :text(">")])
+}
+
+// The blank "item" is inside the default of "value", and is mirrored outside it.
+fn assignment() -> Snippet {
+  Snippet([
+    :nested("value", [:blank("item", "x"), :blank("unit", "px")]),
+    :text(" // "),
+    :mirror("item"),
+    :mirror("item"),
+    :blank("note", ""),
+  ])
+}
+
+test "a linked blank and its mirrors repeat the outer blank, and leave no gap" {
+  outer = Snippet([
+    :insert_linked(tag(), [:mirror(inner: "name", outer: "kind")]),
+    :insert(tag()),
+    :blank("kind", "div"),
+  ])
+
+  expect outer.to_snippet_text() == `<$2></$2><${1:p}></$1>${2:div}$0`
+  expect outer.to_plain(:bytes).text == "<div></div><p></p>div"
+}
+
+test "an exposed blank keeps its default, and can be linked to a sibling's" {
+  outer = Snippet([
+    :insert_linked(tag(), [:expose(inner: "name", outer: "kind")]),
+    :insert_linked(tag(), [:mirror(inner: "name", outer: "kind")]),
+  ])
+
+  expect outer.to_snippet_text() == `<${1:p}></$1><$1></$1>$0`
+  expect outer.to_plain(:bytes).stops[0].name == "kind"
+}
+
+test "a blank two snippets down can be linked only if the one between exposes it" {
+  links: List<Link> = [:mirror("name", "top")]
+  exposing = Snippet([:insert_linked(tag(), [:expose("name", "name")])])
+  expect Snippet([:blank("top", "a"), :insert_linked(exposing, links)]).to_snippet_text()
+    == `${1:a}<$1></$1>$0`
+  expect Snippet([
+    :blank("top", "a"),
+    :insert_linked(Snippet([:insert(tag())]), links),
+  ]) fails :unknown_inner_name("name")
+}
+
+test "the blanks in a default that's given up go with it, unless they're still mirrored" {
+  outer = Snippet([:blank("a", "0"), :insert_linked(assignment(), [:mirror("value", "a")])])
+  expect outer.to_snippet_text() == `${1:0}$1 // ${2:x}$2$3$0`
+  expect outer.to_plain(:bytes).text == "00 // xx"
+}
+
+test "a link is refused if either name is wrong" {
+  expect Snippet([
+    :blank("a", ""),
+    :insert_linked(tag(), [:mirror("nmae", "a")]),
+  ]) fails :unknown_inner_name("nmae")
+  expect Snippet([:insert_linked(tag(), [:mirror("name", "a")])]) fails :unknown_name("a")
+  expect Snippet([
+    :blank("a", ""),
+    :insert_linked(tag(), [:expose("name", "a")]),
+  ]) fails :duplicate_name("a")
+}
+
+test "a blank can't be linked twice" {
+  first = each(Link.mirror("name", "a"), Link.expose("name", "b"))
+  second = each(Link.mirror("name", "a"), Link.expose("name", "c"))
+  expect Snippet([:blank("a", ""), :insert_linked(tag(), [first, second])]) fails :linked_twice(
+    "name"
+  )
+}
+
+test "a link that puts a mirror in its own default is refused" {
+  expect Snippet([
+    :nested("a", [:insert_linked(tag(), [:mirror("name", "a")])]),
+  ]) fails :contains_own_mirror("a")
+  expect Snippet([
+    :insert_linked(assignment(), [:expose("value", "a"), :mirror("item", "a")]),
+  ]) fails :contains_own_mirror("a")
+}
+
+test "that failure names a blank that the outer author knows" {
+  inner = Snippet([:nested("hidden", [:blank("leaf", "")]), :nested("top", [:mirror("hidden")])])
+  expect Snippet([
+    :insert_linked(inner, [:expose("top", "a"), :mirror("leaf", "a")]),
+  ]) fails :contains_own_mirror("a")
+}
