@@ -2,6 +2,7 @@
 
 import ../snippets { Link, Part, Problem }
 import ./cycles
+import ./lines { Line }
 import ./numbering
 import ./template { Blank, Content, Piece, Template }
 
@@ -15,7 +16,12 @@ type Draft {
 }
 
 // The pieces of a snippet's body or of one default.
-type Run { is_default: Bool, pieces: List<Piece> = [], cursor: Cursor = :unmarked }
+type Run {
+  is_default: Bool,
+  pieces: List<Piece> = [],
+  cursor: Cursor = :unmarked,
+  line: Line = Line(),
+}
 
 // The position of the piece that will become the final cursor. Until then each cursor is an empty
 // blank, and those that lose stay that way.
@@ -69,14 +75,14 @@ fn rehome_orphans(edit template: Template) {
 
 fn Draft.add(edit self, part: Part, edit run: Run) fails Problem {
   match part {
-    :text(text) => run.add_text(text)
+    :text(text) => run.add(:text(lines.with_line_feeds(text)))
     :blank(name, default) => @add_blank(name, [:text(default)], edit run)
     :nested(name, default) => @add_blank(name, default, edit run)
     :choice(name, options) => @add_choice(name, options, edit run)
     :mirror(name) => {
       index = @add_unnamed()
       @stand_ins[index] = name
-      run.pieces.push(:blank(index))
+      run.add(:blank(index))
     }
     :cursor => run.add_own_cursor(@add_unnamed())
     :insert(snippet) => @insert(snippet.template, [], edit run)
@@ -87,10 +93,10 @@ fn Draft.add(edit self, part: Part, edit run: Run) fails Problem {
 fn Draft.add_blank(edit self, name: Str, parts: [Part], edit run: Run) fails Problem {
   // A blank is visited before those in its default, so it takes its place in the list first.
   index = @declare(name, :default([]))
-  var default = Run { is_default: true }
+  var default = Run { is_default: true, line: run.line.relative() }
   for part in parts { @add(part, edit default) }
   @blanks[index].content = :default(default.pieces)
-  run.pieces.push(:blank(index))
+  @place(index, edit run)
 }
 
 fn Draft.add_choice(edit self, name: Str, options: [Text], edit run: Run) fails Problem {
@@ -98,12 +104,25 @@ fn Draft.add_choice(edit self, name: Str, options: [Text], edit run: Run) fails 
   if options.is_empty() { fail :no_options(name) }
   if options.any(option => option.is_empty()) { fail :empty_option(name) }
 
-  run.pieces.push(:blank(@declare(name, :choice(copy options))))
+  @place(@declare(name, :choice(options.map(lines.with_line_feeds))), edit run)
+}
+
+// Puts the newest blank on the run's line. It's indented here and only here, along with the later
+// ones that are in its default, so its mirrors have the same text on any other line.
+fn Draft.place(edit self, index: Size, edit run: Run) {
+  if not run.line.indent.is_empty() {
+    for edit blank in @blanks[index..] {
+      blank.edit_texts(text => lines.indent(edit text, run.line.indent))
+    }
+  }
+
+  run.add(:blank(index))
 }
 
 fn Draft.insert(edit self, take inner: Template, links: [Link], edit run: Run) fails Problem {
   first = @blanks.size
   inner.edit_pieces(piece => piece.renumber(index => first + index))
+  inner.edit_texts(text => lines.indent(edit text, run.line.indent))
 
   var inner_names = Map<Text, Size>()
   for blank in inner.blanks {
@@ -113,9 +132,9 @@ fn Draft.insert(edit self, take inner: Template, links: [Link], edit run: Run) f
 
   for link in links { @link(link, inner_names) }
 
-  run.pieces.extend(inner.before)
+  for piece in inner.before { run.add(piece) }
   if inner.is_cursor_marked { run.add_inserted_cursor(@add_unnamed()) }
-  run.pieces.extend(inner.after)
+  for piece in inner.after { run.add(piece) }
 }
 
 fn Draft.link(edit self, link: Link, inner_names: Map<Text, Size>) fails Problem {
@@ -151,8 +170,17 @@ fn Draft.add_unnamed(edit self) -> Size {
   @blanks.size - 1
 }
 
-fn Run.add_text(edit self, text: Str) {
-  if not text.is_empty() { @pieces.push(:text(text)) }
+// Texts that touch are joined, so it makes no difference how the author divided them.
+fn Run.add(edit self, take piece: Piece) {
+  if piece is :text(text) {
+    if text.is_empty() { return }
+    @line.pass_text(text)
+    if edit @pieces.last() is some(:text(last)) { return last.add(text) }
+  } else {
+    @line.pass_blank()
+  }
+
+  @pieces.push(piece)
 }
 
 fn Run.add_own_cursor(edit self, index: Size) fails Problem {
@@ -160,12 +188,12 @@ fn Run.add_own_cursor(edit self, index: Size) fails Problem {
   if @is_default { fail :cursor_in_default }
   if @cursor is :own(_) { fail :second_cursor }
   @cursor = :own(@pieces.size)
-  @pieces.push(:blank(index))
+  @add(:blank(index))
 }
 
 fn Run.add_inserted_cursor(edit self, index: Size) {
   if @cursor is not :own(_) { @cursor = :inserted(@pieces.size) }
-  @pieces.push(:blank(index))
+  @add(:blank(index))
 }
 
 fn Run.into_template(take self, take blanks: List<Blank>) -> Template {

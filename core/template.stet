@@ -50,3 +50,24 @@ pub fn Template.edit_pieces(edit self, change: fn(edit Piece)) {
     }
   }
 }
+
+// Calls `change` on each literal text of the default, or on each option.
+pub fn Blank.edit_texts(edit self, change: fn(edit Text)) {
+  match edit @content {
+    :default(pieces) => edit_texts_in(edit pieces, change)
+    :choice(options) => for edit option in options { change(edit option) }
+  }
+}
+
+// Calls `change` on each literal text and each option, wherever it is.
+pub fn Template.edit_texts(edit self, change: fn(edit Text)) {
+  edit_texts_in(edit @before, change)
+  edit_texts_in(edit @after, change)
+  for edit blank in @blanks { blank.edit_texts(change) }
+}
+
+fn edit_texts_in(edit pieces: [Piece], change: fn(edit Text)) {
+  for edit piece in pieces {
+    if edit piece is :text(text) { change(edit text) }
+  }
+}

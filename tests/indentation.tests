@@ -1,0 +1,45 @@
+// What's placed on an indented line is indented to match.
+import snippets { Part, Snippet }
+
+fn block(head: Str, body: Part) -> Snippet { Snippet([:text("{head} \{\n\t"), body, :text("\n}")]) }
+
+fn plain_text(parts: [Part]) -> Text { Snippet(parts).to_plain(:bytes).text }
+
+test "an inserted snippet is indented like the line that it's placed on, at any depth" {
+  nested = block("a", :insert(block("b", :insert(block("c", :cursor)))))
+  expect nested.to_plain(:bytes).text == "a \{\n\tb \{\n\t\tc \{\n\t\t\t\n\t\t}\n\t}\n}"
+}
+
+test "only the line's leading spaces and tabs count" {
+  two_lines = Part.insert(Snippet([:text("a\nb")]))
+  expect plain_text([:text("    old\n \t"), :text(" x = "), two_lines])
+    == "    old\n \t x = a\n \t b"
+  expect plain_text([:text(" "), :blank("x", ""), :text("  "), two_lines]) == "   a\n b"
+}
+
+test "an empty line stays empty, even if its two breaks were in different parts" {
+  spaced = Snippet([:text("a\n"), :text("\nb")])
+  expect plain_text([:text("  "), :insert(spaced)]) == "  a\n\n  b"
+}
+
+test "defaults and options are indented too, at any depth" {
+  expect Snippet([
+    :text("  "),
+    :choice("a", ["1\n2", "3\n4"]),
+    :nested("b", [:text("(\n  "), :blank("c", "5\n6"), :text("\n)")]),
+  ]).to_snippet_text() == "  $\{1|1\n  2,3\n  4|}$\{2:(\n    $\{3:5\n    6}\n  )}$0"
+}
+
+test "a default can add to the indentation of the line that it starts on" {
+  expect plain_text([:text(" "), :nested("a", [:text(" "), :blank("b", "1\n2")])]) == "  1\n  2"
+}
+
+test "a mirror on another line has the very same text as its blank" {
+  plain = Snippet([:text("  "), :blank("a", "1\n2"), :text("\n\t"), :mirror("a")]).to_plain(:bytes)
+  expect plain.text == "  1\n  2\n\t1\n  2"
+}
+
+test "CR LF and CR are line breaks as well" {
+  expect plain_text([:text(" "), :blank("a", "1\r\n2\r3"), :choice("b", ["\r\n"])])
+    == " 1\n 2\n 3\n "
+}
