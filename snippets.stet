@@ -4,9 +4,13 @@ pub module
 
 import ./core/compose
 import ./core/dollar
+import ./core/layout as layouts
 import ./core/plain
 import ./core/template { Template }
 
+pub type Layout = layouts.Layout
+pub type LineEnding = layouts.LineEnding
+pub type TabWidth = layouts.TabWidth
 pub type Plain = plain.Plain
 pub type Stop = plain.Stop
 pub type Range = plain.Range
@@ -76,9 +80,13 @@ pub fn Snippet.new(parts: [Part]) -> Snippet fails Problem {
 }
 
 // Returns dollar-sign snippet text, as the Language Server Protocol defines it.
-pub fn Snippet.to_snippet_text(self) -> Text { dollar.write(@template) }
+pub fn Snippet.to_snippet_text(self, layout: Layout = Layout {}) -> Text {
+  dollar.write(layouts.apply(layout, @template))
+}
 
 // Returns the text that the user would first see, and where its stops are, for an editor that has
 // no snippet support. The unit has no default, since a wrong one only shows up in text outside
 // ASCII.
-pub fn Snippet.to_plain(self, unit: Unit) -> Plain { plain.write(@template, unit) }
+pub fn Snippet.to_plain(self, unit: Unit, layout: Layout = Layout {}) -> Plain {
+  plain.write(layouts.apply(layout, @template), unit)
+}
