@@ -1,0 +1,164 @@
+// A stand-in for an editor, which reads snippet text by the grammar of the Language Server
+// Protocol. It shares nothing with the package, and panics at any text that isn't well formed.
+import snippets { Layout, Range, Snippet }
+import ./recipes
+
+type Node = byte(u8) | stop(Int)
+
+// What an editor shows once it has expanded a snippet. Stop 0 is the final cursor.
+pub data Buffer {
+  text: List<u8> = [],
+  // The same, with each stop written as <NUMBER:TEXT>.
+  marked: List<u8> = [],
+  ranges: Map<Int, List<Range>> = Map(),
+  options: Map<Int, List<Text>> = Map(),
+}
+
+type Reader {
+  source: List<u8>,
+  at: Int = 0,
+  defaults: Map<Int, List<Node>> = Map(),
+  options: Map<Int, List<Text>> = Map(),
+}
+
+pub fn expand(source: Str) -> Buffer {
+  var reader = Reader { source: copy source.bytes }
+  body = reader.read_nodes()
+  if reader.at < source.size { panic("a brace closes nothing") }
+
+  var buffer = Buffer { options: reader.options }
+  buffer.show(body, reader.defaults)
+  buffer
+}
+
+fn Reader.read_nodes(edit self) -> List<Node> {
+  var nodes = List<Node>()
+  while @at < @source.size and @source[@at] != '}' {
+    nodes.push(if @accept('$') { :stop(@read_stop()) } else { :byte(@read_byte("$}\\")) })
+  }
+
+  nodes
+}
+
+fn Reader.read_stop(edit self) -> Int {
+  has_braces = @accept('{')
+  start = @at
+  while @source.get(@at) is some('0'..='9') { @at += 1 }
+  number = @source[start..@at].to_int() else panic("a dollar sign has no number")
+  if not has_braces or @accept('}') { return number }
+
+  var default = List<Node>()
+  if @accept(':') {
+    default = @read_nodes()
+  } else {
+    options = @read_options()
+    default = options[0].bytes.map(byte => Node.byte(byte))
+    @options[number] = options
+  }
+
+  if not @accept('}') { panic("a stop isn't closed") }
+  if @defaults.has(number) { panic("a stop has two defaults") }
+  @defaults[number] = default
+  number
+}
+
+fn Reader.read_options(edit self) -> List<Text> {
+  if not @accept('|') { panic("a stop has neither a default nor options") }
+  var options = List<Text>()
+  loop {
+    var option = List<u8>()
+    while @source[@at] is not (',' | '|') { option.push(@read_byte(",|\\")) }
+    if option.is_empty() { panic("an option is empty") }
+    options.push(option.into_text() else panic("an option isn't UTF-8"))
+    if @accept('|') { return options }
+    @at += 1
+  }
+}
+
+// A backslash before anything that can't be escaped stands for itself.
+fn Reader.read_byte(edit self, escapable: [u8]) -> u8 {
+  if @source[@at] == '\\' and @source.get(@at + 1) is some(next) and escapable.has(next) {
+    @at += 1
+  }
+
+  @at += 1
+  @source[@at - 1]
+}
+
+fn Reader.accept(edit self, byte: u8) -> Bool {
+  if @source.get(@at) != byte { return false }
+  @at += 1
+  true
+}
+
+fn Buffer.show(edit self, nodes: [Node], defaults: Map<Int, List<Node>>) {
+  for node in nodes {
+    match node {
+      :byte(byte) => {
+        @text.push(byte)
+        @marked.push(byte)
+      }
+      :stop(number) => {
+        start = @text.size
+        @marked.extend("<{number}:")
+        if defaults.get(number) is some(default) { @show(default, defaults) }
+        @marked.push('>')
+        @ranges.get_or_insert(number, []).push(Range { start, end: @text.size })
+      }
+    }
+  }
+}
+
+fn expect_same_in_both_editors(snippet: Snippet, layout: Layout) {
+  buffer = expand(snippet.to_snippet_text(layout))
+  plain = snippet.to_plain(:bytes, layout)
+  expect buffer.text == plain.text.bytes
+  expect buffer.ranges.keys().sorted() == List.filled_by(plain.stops.size + 1, number => number)
+  expect buffer.ranges[0] == [Range { start: plain.cursor, end: plain.cursor }]
+
+  for at, stop in plain.stops {
+    expect stop.number == at + 1
+    ranges = (stop.mirrors + [stop.range]).sorted_by(range => range.start)
+    expect buffer.ranges[stop.number] == ranges
+    expect (buffer.options.get(stop.number) else []) == stop.options
+  }
+}
+
+test "the editor reads the forms that the protocol gives" {
+  expect expand(`\$\a${1:b${2|c\,,d|}}$2${1}3$0`).marked
+    == `$\a<1:b<2:c,>><2:c,><1:b<2:c,>>3<0:>`.bytes
+}
+
+test "editors with and without snippet support get the same text and stops" {
+  layout = each(Layout {}, Layout { indent: "$\t", spaces_per_tab: 2, line_ending: :crlf })
+  var built = 0
+  for seed in 0..3000 {
+    snippet = recipes.build(recipes.draw(u64(seed))) catch _ { continue }
+    expect_same_in_both_editors(snippet, layout)
+    built += 1
+  }
+
+  expect built > 2000
+}
+
+test "any text arrives as it was written, in a body, a default or an option" (text: Text) {
+  snippet = Snippet([:mirror("a"), :text(text), :blank("a", text), :choice("b", ["{text}."])])
+  expect_same_in_both_editors(snippet, Layout {})
+  if not text.has('\n') and not text.has('\r') {
+    expect snippet.to_plain(:bytes).text == "{text.repeat(4)}."
+  }
+}
+
+test "each unit gives positions of the same places" (seed: u64) {
+  snippet = recipes.build(recipes.draw(seed)) catch _ { return }
+  plain = snippet.to_plain(:bytes)
+  before = positions(plain).map(at => plain.text.first_bytes(at).char_list())
+  expect positions(snippet.to_plain(:code_points)) == before.map(chars => chars.size)
+  expect positions(snippet.to_plain(:utf16))
+    == before.map(chars => chars.size + chars.count(char => Int(char) > 0xFFFF))
+}
+
+fn positions(plain: snippets.Plain) -> List<Size> {
+  ranges = plain.stops.flat_map(stop => stop.mirrors + [stop.range])
+  ranges.flat_map(range => [range.start, range.end]) + [plain.cursor]
+}

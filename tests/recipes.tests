@@ -1,0 +1,109 @@
+// Random recipes for snippets. Every snippet names its blanks 0, 1, 2 and so on, so names always
+// collide between snippets. Names are seldom wrong, since that would hide everything else.
+import random { Rng }
+import snippets { Link, Part, Snippet }
+
+// A Part, except that an inserted snippet is still a list of steps.
+pub type Step =
+  | text(Text)
+  | blank(Text, List<Step>)
+  | choice(Text, List<Text>)
+  | mirror(Text)
+  | cursor
+  | insert(List<Step>, List<Link>)
+
+pub fn build(steps: [Step]) -> Snippet fails snippets.Problem { Snippet(parts_for(steps)) }
+
+fn parts_for(steps: [Step]) -> List<Part> fails snippets.Problem {
+  steps.map(step => match step {
+    :text(text) => Part.text(text)
+    :blank(name, default) => Part.nested(name, parts_for(default))
+    :choice(name, options) => Part.choice(name, options)
+    :mirror(name) => Part.mirror(name)
+    :cursor => Part.cursor
+    :insert(inner, links) => Part.insert_linked(build(inner), links)
+  })
+}
+
+// How many names one snippet has declared, and how many it has to by its end.
+type Names { declared: Int = 0, needed: Int = 0 }
+
+pub fn draw(seed: u64) -> List<Step> {
+  var rng = random.new(seed)
+  draw_snippet(edit rng, depth: 3).0
+}
+
+fn draw_snippet(edit rng: Rng, depth: Int) -> (List<Step>, Names) {
+  var names = Names {}
+  var steps = draw_steps(edit rng, edit names, depth)
+  while names.declared < names.needed { steps.push(:blank(names.fresh(), [:text("z")])) }
+  if rng.below(2) == 0 { steps.insert(rng.below(steps.size + 1), :cursor) }
+  (steps, names)
+}
+
+fn draw_steps(edit rng: Rng, edit names: Names, depth: Int) -> List<Step> {
+  List.filled_by(rng.below(5), _ => draw_step(edit rng, edit names, depth))
+}
+
+fn draw_step(edit rng: Rng, edit names: Names, depth: Int) -> Step {
+  match rng.below(if depth > 0 { 9 } else { 5 }) {
+    0 | 1 => :text(draw_text(edit rng, rng.below(4)))
+    2 => :blank(names.fresh(), [:text(draw_text(edit rng, rng.below(3)))])
+    3 => :choice(names.fresh(), List.filled_by(1 + rng.below(2), _ => draw_text(edit rng, 2)))
+    4 => :mirror(names.pick(edit rng))
+    5 | 6 => {
+      name = names.fresh()
+      :blank(name, draw_steps(edit rng, edit names, depth - 1))
+    }
+    else => draw_insert(edit rng, edit names, depth - 1)
+  }
+}
+
+fn draw_insert(edit rng: Rng, edit names: Names, depth: Int) -> Step {
+  (inner, inner_names) = draw_snippet(edit rng, depth)
+  var links = List<Link>()
+  for name in 0..inner_names.declared {
+    match rng.below(5) {
+      0 => links.push(:mirror("{name}", names.pick(edit rng)))
+      1 => links.push(:expose("{name}", names.fresh()))
+      else => {}
+    }
+  }
+
+  :insert(inner, links)
+}
+
+const fragments: List<Text> = [
+  "$",
+  "\{",
+  "}",
+  "\\",
+  "|",
+  ",",
+  ":",
+  "1",
+  "a",
+  "é",
+  "😀",
+  "\n",
+  "\n  ",
+  "\r\n",
+  " ",
+  "\t",
+]
+
+fn draw_text(edit rng: Rng, count: Int) -> Text {
+  List.filled_by(count, _ => copy fragments[rng.below(fragments.size)]).join("")
+}
+
+fn Names.fresh(edit self) -> Text {
+  @declared += 1
+  "{@declared - 1}"
+}
+
+// Returns a name that's been declared, or one of the next two.
+fn Names.pick(edit self, edit rng: Rng) -> Text {
+  name = rng.below(@declared + 2)
+  @needed = max(@needed, name + 1)
+  "{name}"
+}
