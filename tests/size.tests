@@ -1,0 +1,34 @@
+// Snippets far larger than anyone would type, which a program might still generate.
+import snippets { Part, Snippet }
+
+test "a snippet can hold 20,000 others, each linked to it" {
+  row = Snippet([:blank("table", ""), :text(".\n"), :blank("column", "c")])
+  var parts: List<Part> = [:blank("table", "t")]
+  for _ in 0..20_000 {
+    parts.push(:insert_linked(copy row, [:mirror("table", "table")]))
+  }
+
+  snippet = Snippet(parts)
+  expect snippet.to_snippet_text().ends_with("$1.\n$\{20001:c}$0")
+  expect snippet.to_plain(:utf16).stops[0].mirrors.size == 20_000
+}
+
+test "defaults can be nested 2,000 deep, and a mirror at the bottom is still found" {
+  var harmless: List<Part> = [:text("x")], circular: List<Part> = [:mirror("1999")]
+  for level in 0..2000 {
+    harmless = [:nested("{level}", harmless)]
+    circular = [:nested("{level}", circular)]
+  }
+
+  expect Snippet(harmless).to_plain(:bytes).stops.size == 2000
+  expect Snippet(circular) fails :contains_own_mirror("1999")
+}
+
+test "a chain of mirrors that doubles at each link is checked without being written out" {
+  var parts: List<Part> = [:blank("0", "x")]
+  for link in 1..=200 {
+    parts.push(:nested("{link}", [:mirror("{link - 1}"), :mirror("{link - 1}")]))
+  }
+
+  expect Snippet(parts).to_snippet_text().ends_with("$\{201:$200$200}$0")
+}
