@@ -3,6 +3,7 @@
 pub module
 
 import ./core/compose
+import ./core/cycles
 import ./core/dollar
 import ./core/layout as layouts
 import ./core/plain
@@ -76,6 +77,9 @@ Problem is Shown {
 pub type Snippet { internal template: Template }
 
 pub fn Snippet.new(parts: [Part]) -> Snippet fails Problem {
+  // No default contains its own mirror, however many blanks and links lie between.
+  claim if succeeds { cycles.has_no_cycle(result.template.blanks) }
+
   Snippet { template: compose.compose(parts) }
 }
 

@@ -28,6 +28,8 @@ type Run {
 type Cursor = unmarked | inserted(Size) | own(Size)
 
 pub fn compose(parts: [Part]) -> Template fails Problem {
+  claim if succeeds { cycles.has_no_cycle(result.blanks) }
+
   var draft = Draft {}, body = Run { is_default: false }
   for part in parts { draft.add(part, edit body) }
 
@@ -74,6 +76,7 @@ fn rehome_orphans(edit template: Template) {
 }
 
 fn Draft.add(edit self, part: Part, edit run: Run) fails Problem {
+  // allow(may-not-terminate): It goes only as deep as the author's own parts are nested.
   match part {
     :text(text) => run.add(:text(lines.with_line_feeds(text)))
     :blank(name, default) => @add_blank(name, [:text(default)], edit run)

@@ -19,6 +19,7 @@ fn write_pieces(edit out: List<u8>, pieces: [Piece], blanks: [Blank]) {
   for at, piece in pieces {
     match piece {
       :text(text) => write_escaped(edit out, text, special_in_text)
+      // allow(may-not-terminate): No blank is inside its own default.
       :blank(index) => write_blank(edit out, index, blanks, pieces[at + 1..])
       :mirror(index) => write_bare_stop(edit out, index + 1, pieces[at + 1..])
     }

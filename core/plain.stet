@@ -55,6 +55,7 @@ fn Writer.write_pieces(edit self, pieces: [Piece], blanks: [Blank], in_mirror: B
   for piece in pieces {
     match piece {
       :text(text) => @write_text(text)
+      // allow(may-not-terminate): No default contains its own blank, or a mirror of that.
       :blank(index) => @write_blank(index, blanks, is_mirror: in_mirror)
       :mirror(index) => @write_blank(index, blanks, is_mirror: true)
     }
