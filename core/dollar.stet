@@ -1,5 +1,7 @@
 // Writes a template as dollar-sign snippet text.
 
+part proofs/dollar
+
 import ./template { Blank, Piece, Template }
 
 const special_in_text = ascii_set("$}\\")
@@ -54,8 +56,39 @@ fn write_bare_stop(edit out: List<u8>, number: Int, following: [Piece]) {
 }
 
 fn write_escaped(edit out: List<u8>, text: [u8], special: AsciiSet) {
-  for byte in text {
+  claim out == old out + escaped(text, special)
+
+  for at, byte in text {
+    invariant out == old out + escaped(text[..at], special)
+
     if special.has(byte) { out.push('\\') }
     out.push(byte)
   }
+}
+
+spec fn escaped(text: [u8], special: AsciiSet) -> [u8] {
+  text.flat_map(byte => if special.has(byte) { ['\\', byte] } else { [byte] })
+}
+
+// Returns the text that an editor reads before it comes to a byte in `syntax`. A backslash makes
+// one of those literal, or another backslash, and otherwise stands for itself.
+spec fn read_literal(source: [u8], syntax: [u8]) -> [u8] {
+  first = source.first() else return []
+  if syntax.has(first) { return [] }
+  if first == '\\' and source.get(1) is some(next) and (next == '\\' or syntax.has(next)) {
+    [next] + read_literal(source[2..], syntax)
+  } else {
+    [first] + read_literal(source[1..], syntax)
+  }
+}
+
+// An editor reads all of a text or an option back, and what follows it keeps its meaning.
+pub proof fn escaping_reads_back(text: [u8], rest: [u8]) {
+  claim read_literal(escaped(text, special_in_text) + rest, ['$', '}'])
+    == text + read_literal(rest, ['$', '}'])
+  claim read_literal(escaped(text, special_in_option) + rest, [',', '|'])
+    == text + read_literal(rest, [',', '|'])
+
+  reads_back(text, rest, special_in_text, ['$', '}'])
+  reads_back(text, rest, special_in_option, [',', '|'])
 }
