@@ -92,5 +92,8 @@ pub fn Snippet.to_snippet_text(self, layout: Layout = Layout {}) -> Text {
 // no snippet support. The unit has no default, since a wrong one only shows up in text outside
 // ASCII.
 pub fn Snippet.to_plain(self, unit: Unit, layout: Layout = Layout {}) -> Plain {
+  claim plain.is_numbered_from_one(result)
+  claim if unit is :bytes { plain.mirrors_match(result) }
+
   plain.write(layouts.apply(layout, @template), unit)
 }

@@ -1,5 +1,7 @@
 // Writes a template as plain text, with the ranges of its stops.
 
+part proofs/plain
+
 import ./template { Blank, Piece, Template }
 
 // What a position counts. VS Code, JavaScript and most language clients count UTF-16 code units.
@@ -23,19 +25,52 @@ pub data Stop {
 // The stops are in visiting order, and the cursor comes after the last of them.
 pub data Plain { text: Text, stops: List<Stop>, cursor: Size }
 
+// Says whether each mirror's range holds the same bytes as its blank's.
+pub spec fn mirrors_match(plain: Plain) -> Bool {
+  every stop in plain.stops {
+    every mirror in stop.mirrors { hold_same(plain.text, mirror, stop.range) }
+  }
+}
+
+spec fn hold_same(text: [u8], a: Range, b: Range) -> Bool {
+  a.start <= a.end <= text.size
+    and b.start <= b.end <= text.size
+    and text[a.start..a.end] == text[b.start..b.end]
+}
+
+pub spec fn is_numbered_from_one(plain: Plain) -> Bool {
+  every at, stop in plain.stops { stop.number == at + 1 }
+}
+
 // Where one blank has been written so far.
 type Places { own: Range? = none, mirrors: List<Range> = [] }
 
 type Writer { unit: Unit, text: Text = "", position: Size = 0, places: List<Places> }
 
 pub fn write(template: Template, unit: Unit) -> Plain {
+  claim is_numbered_from_one(result)
+  claim if unit is :bytes { mirrors_match(result) }
+
   var writer = Writer { unit, places: List.filled(template.blanks.size, Places {}) }
   writer.write_pieces(template.before, template.blanks, in_mirror: false)
   cursor = writer.position
   writer.write_pieces(template.after, template.blanks, in_mirror: false)
 
   var stops = List<Stop>()
-  for index, blank in template.blanks { stops.push(stop_for(index, blank, writer.places[index])) }
+  for index, blank in template.blanks {
+    invariant stops.size == index and every at, stop in stops { stop.number == at + 1 }
+    invariant if unit is :bytes {
+      every stop in stops {
+        every mirror in stop.mirrors { hold_same(writer.text, mirror, stop.range) }
+      }
+    }
+
+    proof if unit is :bytes {
+      places_agree(writer.text, writer.places[index], index, template.blanks)
+    }
+
+    stops.push(stop_for(index, blank, writer.places[index]))
+  }
 
   Plain { text: writer.text, stops, cursor }
 }
@@ -52,23 +87,43 @@ fn stop_for(index: Size, blank: Blank, places: Places) -> Stop {
 
 // A mirror repeats the blanks in its default too, and each such copy is a mirror as well.
 fn Writer.write_pieces(edit self, pieces: [Piece], blanks: [Blank], in_mirror: Bool) {
-  for piece in pieces {
+  proved require is_sound(self, blanks)
+  claim is_sound(self, blanks) and has_added(old self, self, pieces, blanks)
+
+  proof nothing_reads_as_nothing(blanks)
+  for at, piece in pieces {
+    invariant is_sound(self, blanks) and has_added(old self, self, pieces[..at], blanks)
+
+    spec before = self
     match piece {
-      :text(text) => @write_text(text)
+      :text(text) => {
+        @write_text(text)
+        proof text_was_added(before, self, text, blanks)
+      }
       // allow(may-not-terminate): No default contains its own blank, or a mirror of that.
       :blank(index) => @write_blank(index, blanks, is_mirror: in_mirror)
       :mirror(index) => @write_blank(index, blanks, is_mirror: true)
     }
+
+    proof piece_was_added(old self, before, self, pieces[..at], piece, blanks)
+    prove pieces[..at + 1] == pieces[..at] + [piece]
   }
 }
 
 fn Writer.write_blank(edit self, index: Size, blanks: [Blank], is_mirror: Bool) {
+  proved require is_sound(self, blanks)
+  claim is_sound(self, blanks) and has_added(old self, self, [:blank(index)], blanks)
+
   start = @position
   match blanks[index].content {
     :default(pieces) => @write_pieces(pieces, blanks, in_mirror: is_mirror)
-    :choice(options) => @write_text(options[0])
+    :choice(options) => {
+      @write_text(options[0])
+      proof text_was_added(old self, self, options[0], blanks)
+    }
   }
 
+  proof blank_was_added(old self, self, index, blanks)
   range = Range { start, end: @position }
   if is_mirror { @places[index].mirrors.push(range) } else { @places[index].own = range }
 }
