@@ -33,8 +33,30 @@ fn indexes_in(pieces: [Piece]) -> List<Size> { pieces.filter_map(piece => piece.
 
 // Returns the index that each blank will have if it's kept.
 fn new_indexes(is_kept: [Bool]) -> List<Size> {
+  claim result.size == is_kept.size
+  claim every at, index in result { index == is_kept[..at].count(keep => keep) }
+
+  // Kept blanks stay in order, and no two of them come to share a number, which would link them.
+  claim every later in 0..result.size {
+    every earlier in 0..later {
+      if is_kept[earlier] { result[earlier] < result[later] }
+    }
+  }
+
   var indexes = List<Size>(), next = 0
-  for keep in is_kept {
+  for at, keep in is_kept {
+    invariant indexes.size == at and next == is_kept[..at].count(each => each)
+    invariant every done, index in indexes { index == is_kept[..done].count(each => each) }
+    invariant every done in 0..at {
+      if is_kept[done] { indexes[done] < next }
+    }
+
+    invariant every later in 0..at {
+      every earlier in 0..later {
+        if is_kept[earlier] { indexes[earlier] < indexes[later] }
+      }
+    }
+
     indexes.push(next)
     if keep { next += 1 }
   }
