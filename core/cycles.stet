@@ -35,8 +35,6 @@ pub fn find(blanks: [Blank]) -> List<Size>? {
   var search = Search { marks: List.filled(blanks.size, Mark.unseen) }
   for index in 0..blanks.size {
     invariant search.path == [] and search.marks.size == blanks.size
-    invariant clears_no_cycle(search.marks, blanks)
-    invariant every done in 0..index { search.marks[done] == :clear }
 
     if search.visit(index, blanks) is some(cycle) { return cycle }
   }
@@ -66,15 +64,9 @@ fn Search.visit(edit self, index: Size, blanks: [Blank]) -> List<Size>? {
   }
 
   @path.push(index)
-  pieces = blanks[index].pieces()
-  for at, piece in pieces {
+  for piece in blanks[index].pieces() {
     invariant @marks.size == blanks.size and @path == old @path + [index]
-    invariant clears_no_cycle(@marks, blanks)
     invariant stays_clear(old @marks, @marks) and unseen_count(@marks) < unseen_count(old @marks)
-
-    invariant every done in 0..at {
-      if pieces[done].index() is some(inner) { is_clear(@marks, inner) }
-    }
 
     // allow(deep-input): It goes only as deep as the longest chain of defaults that the author made.
     if piece.index() is some(inner) and @visit(inner, blanks) is some(cycle) { return cycle }

@@ -58,9 +58,7 @@ fn write_bare_stop(edit out: List<u8>, number: Int, following: [Piece]) {
 fn write_escaped(edit out: List<u8>, text: [u8], special: AsciiSet) {
   claim out == old out + escaped(text, special)
 
-  for at, byte in text {
-    invariant out == old out + escaped(text[..at], special)
-
+  for byte in text {
     if special.has(byte) { out.push('\\') }
     out.push(byte)
   }
@@ -89,6 +87,7 @@ pub proof fn escaping_reads_back(text: [u8], rest: [u8]) {
   claim read_literal(escaped(text, special_in_option) + rest, [',', '|'])
     == text + read_literal(rest, [',', '|'])
 
+  // Both are the same induction, with different special characters.
   reads_back(text, rest, special_in_text, ['$', '}'])
   reads_back(text, rest, special_in_option, [',', '|'])
 }

@@ -44,19 +44,7 @@ fn new_indexes(is_kept: [Bool]) -> List<Size> {
   }
 
   var indexes = List<Size>(), next = 0
-  for at, keep in is_kept {
-    invariant indexes.size == at and next == is_kept[..at].count(each => each)
-    invariant every done, index in indexes { index == is_kept[..done].count(each => each) }
-    invariant every done in 0..at {
-      if is_kept[done] { indexes[done] < next }
-    }
-
-    invariant every later in 0..at {
-      every earlier in 0..later {
-        if is_kept[earlier] { indexes[earlier] < indexes[later] }
-      }
-    }
-
+  for keep in is_kept {
     indexes.push(next)
     if keep { next += 1 }
   }

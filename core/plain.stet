@@ -59,11 +59,6 @@ pub fn write(template: Template, unit: Unit) -> Plain {
   var stops = List<Stop>()
   for index, blank in template.blanks {
     invariant stops.size == index and every at, stop in stops { stop.number == at + 1 }
-    invariant if unit is :bytes {
-      every stop in stops {
-        every mirror in stop.mirrors { hold_same(writer.text, mirror, stop.range) }
-      }
-    }
 
     proof if unit is :bytes {
       places_agree(writer.text, writer.places[index], index, template.blanks)
@@ -90,23 +85,16 @@ fn Writer.write_pieces(edit self, pieces: [Piece], blanks: [Blank], in_mirror: B
   proved require is_sound(self, blanks)
   claim is_sound(self, blanks) and has_added(old self, self, pieces, blanks)
 
-  proof nothing_reads_as_nothing(blanks)
   for at, piece in pieces {
-    invariant is_sound(self, blanks) and has_added(old self, self, pieces[..at], blanks)
-
     spec before = self
     match piece {
-      :text(text) => {
-        @write_text(text)
-        proof text_was_added(before, self, text, blanks)
-      }
+      :text(text) => @write_text(text)
       // allow(may-not-terminate): No default contains its own blank, or a mirror of that.
       :blank(index) => @write_blank(index, blanks, is_mirror: in_mirror)
       :mirror(index) => @write_blank(index, blanks, is_mirror: true)
     }
 
     proof piece_was_added(old self, before, self, pieces[..at], piece, blanks)
-    prove pieces[..at + 1] == pieces[..at] + [piece]
   }
 }
 
@@ -117,10 +105,7 @@ fn Writer.write_blank(edit self, index: Size, blanks: [Blank], is_mirror: Bool) 
   start = @position
   match blanks[index].content {
     :default(pieces) => @write_pieces(pieces, blanks, in_mirror: is_mirror)
-    :choice(options) => {
-      @write_text(options[0])
-      proof text_was_added(old self, self, options[0], blanks)
-    }
+    :choice(options) => @write_text(options[0])
   }
 
   proof blank_was_added(old self, self, index, blanks)

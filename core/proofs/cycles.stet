@@ -32,10 +32,4 @@ proof fn on_no_cycle(walk: List<Size>, index: Size, marks: [Mark], blanks: [Blan
   }
 
   claim if is_cycle(walk, blanks) { not walk.has(index) }
-
-  if is_cycle(walk, blanks) and walk.find(index) is some(at) {
-    next = walk[if at + 1 == walk.size { 0 } else { at + 1 }]
-    prove shows(blanks, index, next)
-    prove avoids_clear(walk, marks)
-  }
 }

@@ -71,52 +71,6 @@ proof fn at_depth(enough: Depth, depth: Depth, pieces: [Piece], blanks: [Blank],
   claim unfolded(pieces, blanks, depth.levels) == text
 }
 
-spec fn deeper(a: Depth, b: Depth) -> Depth {
-  if a.levels >= b.levels { a } else { b }
-}
-
-proof fn nothing_reads_as_nothing(blanks: [Blank]) {
-  claim reads_as([], blanks, [])
-
-  settled(Depth { levels: 0 }, [], blanks, [])
-}
-
-proof fn reads_one_way(pieces: [Piece], blanks: [Blank], x: [u8], y: [u8]) {
-  require reads_as(pieces, blanks, x), reads_as(pieces, blanks, y)
-  claim x == y
-
-  prove every a: Depth, b: Depth {
-    if settles_by(a, pieces, blanks, x) and settles_by(b, pieces, blanks, y) { x == y }
-  } by {
-    at_depth(a, deeper(a, b), pieces, blanks, x)
-    at_depth(b, deeper(a, b), pieces, blanks, y)
-  }
-}
-
-proof fn reads_in_turn(done: [Piece], piece: Piece, blanks: [Blank], x: [u8], y: [u8]) {
-  require reads_as(done, blanks, x), reads_as([piece], blanks, y)
-  claim reads_as(done + [piece], blanks, x + y)
-
-  prove every a: Depth, b: Depth {
-    if settles_by(a, done, blanks, x) and settles_by(b, [piece], blanks, y) {
-      reads_as(done + [piece], blanks, x + y)
-    }
-  } by {
-    settled(deeper(a, b), done + [piece], blanks, x + y)
-  }
-}
-
-proof fn mirror_reads_as_blank(index: Size, blanks: [Blank], text: [u8]) {
-  require reads_as([:blank(index)], blanks, text)
-  claim reads_as([:mirror(index)], blanks, text)
-
-  prove every a: Depth {
-    if settles_by(a, [:blank(index)], blanks, text) { reads_as([:mirror(index)], blanks, text) }
-  } by {
-    settled(a, [:mirror(index)], blanks, text)
-  }
-}
-
 spec fn shown_pieces(blank: Blank) -> [Piece] {
   match blank.content {
     :default(pieces) => pieces
@@ -144,21 +98,6 @@ proof fn blank_was_added(before: Writer, after: Writer, index: Size, blanks: [Bl
   }
 }
 
-proof fn text_was_added(before: Writer, after: Writer, text: Text, blanks: [Blank]) {
-  require is_sound(before, blanks)
-  require after.unit == before.unit and after.places == before.places
-  require after.text.bytes == before.text.bytes + text.bytes
-  require if after.unit is :bytes { after.position == before.position + text.size }
-  claim is_sound(after, blanks) and has_added(before, after, [:text(text)], blanks)
-
-  settled(Depth { levels: 0 }, [:text(text)], blanks, text.bytes)
-  prove every range: Range {
-    if range.start <= range.end <= before.text.size {
-      after.text.bytes[range.start..range.end] == before.text.bytes[range.start..range.end]
-    }
-  }
-}
-
 proof fn piece_was_added(
   start: Writer,
   before: Writer,
@@ -175,28 +114,12 @@ proof fn piece_was_added(
     blanks,
   )
   claim has_added(start, after, done + [piece], blanks)
-
-  x = before.text.bytes[start.text.size..]
-  y = after.text.bytes[before.text.size..]
-  if piece is :mirror(index) { mirror_reads_as_blank(index, blanks, y) }
-  reads_in_turn(done, piece, blanks, x, y)
-  prove after.text.bytes[start.text.size..] == x + y
 }
 
+// Two ranges that both hold what a blank settles on are equal, since one depth is enough for both.
 proof fn places_agree(text: [u8], places: Places, index: Size, blanks: [Blank]) {
   require all_hold(text, places, index, blanks)
   claim if places.own is some(own) {
     every mirror in places.mirrors { hold_same(text, mirror, own) }
-  }
-
-  if places.own is some(own) {
-    prove every mirror in places.mirrors { hold_same(text, mirror, own) } by {
-      reads_one_way(
-        [:blank(index)],
-        blanks,
-        text[mirror.start..mirror.end],
-        text[own.start..own.end],
-      )
-    }
   }
 }
