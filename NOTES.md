@@ -14,3 +14,13 @@ SPEC.md leaves these open. Each has the answer that the package gives today.
 5. A default that contains its own mirror is refused, even by way of other blanks or snippets.
 6. My text arrives as I wrote it, apart from indentation and line endings. It's never read as a stop.
 7. An editor without snippet support gets the same text and stops as one with it.
+
+## Other rules
+- CR LF and a lone CR in an author's text are line breaks, and come out as the layout's line ending.
+- A line's indentation is its leading spaces and tabs, up to the first other character or stop. What a blank holds doesn't count towards it.
+- An empty line isn't indented. The line after a text's last line break is, since something may follow there.
+- A mirror of several lines keeps the indentation of its blank, and not that of its own line.
+- `spaces_per_tab` replaces every tab in the snippet, and not only leading ones. The layout's `indent` is left as it's given.
+- When a linked blank gives up its default, the blanks in that default go too, names and all. One that's still mirrored elsewhere stays, and one of those mirrors becomes its place.
+- A blank inside a mirrored default is mirrored there too, and plain text lists that range among its mirrors.
+- A stop in plain text has a name only if the outermost snippet declared or exposed it.

@@ -1,2 +1,90 @@
 # snippets
-A Stet package that builds editor snippets: text with blanks that the user visits by pressing Tab.
+Builds editor snippets from literal text, named blanks and other snippets. It numbers the stops,
+adjusts indentation and escapes special characters. You get dollar-sign snippet text, as VS Code and
+the Language Server Protocol read it, or plain text with ranges for an editor that has no snippets.
+
+## Use it
+Add this folder to your project with `stet add DIR scope/snippets`, and then:
+```stet
+import scope/snippets { Snippet }
+
+fn main() {
+  tag = Snippet([
+    :text("<"),
+    :blank("name", "p"),
+    :text(">"),
+    :cursor,
+    :text("</"),
+    :mirror("name"),
+    :text(">"),
+  ])
+  pair = Snippet([:insert(tag), :text(" costs $"), :choice("price", ["5", "10"]), :insert(tag)])
+
+  // <${1:p}>$2</$1> costs \$${3|5,10|}<${4:p}>$0</$4>
+  Console.print(pair.to_snippet_text())
+
+  // <p></p> costs $5<p></p> 15 19
+  plain = pair.to_plain(:utf16)
+  Console.print("{plain.text} {plain.stops[2].range.start} {plain.cursor}")
+}
+```
+[demo/main.stet](demo/main.stet) is a longer example, with a link and indentation.
+
+| Part | What it is |
+|-|-|
+| `:text(text)` | Literal text. |
+| `:blank(name, default)` | A stop that starts out holding some text, which may be empty. |
+| `:nested(name, parts)` | A stop whose default is made of parts, such as other blanks. |
+| `:choice(name, options)` | A stop that offers a list, and starts out holding the first option. |
+| `:mirror(name)` | Repeats this snippet's blank of that name, which may come earlier or later. |
+| `:cursor` | The final cursor. With no mark here or in an inserted snippet, it's at the end. |
+| `:insert(snippet)` | Another snippet, whose names stay private. |
+| `:insert_linked(snippet, links)` | The same, with some of its blanks tied to names in this one. |
+
+| Link | What it does |
+|-|-|
+| `:mirror(inner, outer)` | The inner blank gives up its default, and repeats the outer one. |
+| `:expose(inner, outer)` | The inner blank gets a name in the outer snippet, so that siblings and snippets further out can link to it. |
+
+Blanks are visited in the order that they're declared, each before those in its default. An inserted
+snippet's cursor is visited after its blanks. If the outer snippet marks none, the last such cursor
+outside any default is the final one.
+
+`Snippet(parts)` fails with a `Problem` for a name that's unknown, declared twice or linked twice, a
+default that contains its own mirror, a choice with no options or an empty one, a second cursor, or
+a cursor in a default.
+
+- `to_snippet_text()` returns the snippet text.
+- `to_plain(unit)` returns the `text`, its `stops` in visiting order, and the `cursor`. A stop has a
+  `number`, `name`, `range`, `mirrors` and `options`. Positions count `:bytes`, `:utf16` units or
+  `:code_points`.
+- Both take a last, optional `Layout { indent: "  ", spaces_per_tab: 4, line_ending: :crlf }`. Leave
+  out `indent` for an editor that expands snippet text, since it indents by itself.
+
+A snippet, default or option of several lines is indented like the line that it's placed on.
+
+## What's proved
+- In a snippet that's accepted, no default contains its own mirror, even by way of other blanks or
+  links. The search for such a circle reports only real ones.
+- In plain text with positions in bytes, every range that's listed as a mirror holds the same text
+  as its blank's range, under any layout. That every mirror is listed is only tested.
+- Plain text's stops are numbered 1, 2, 3 and so on.
+- The new numbers that close a gap skip none, keep the order, and never give two blanks the same
+  one. Finding the gaps and applying those numbers is only tested.
+- By the protocol's rules for backslashes, an escaped text or option reads back as it was written,
+  and doesn't change what follows it. The stops that are written around it are only tested.
+
+## What isn't
+- There's exactly one final cursor because a snippet is stored as the parts before and after it.
+- That each stop has a place in the plain text is checked on every call.
+- Which blanks are linked, the visiting order, which cursor is final and which snippets count as
+  circular are tested against a model, on thousands of random snippets.
+- That snippet text has the same text, stops and mirrors as plain text is tested on those too, with
+  a stand-in editor that follows the protocol's grammar. No real editor was tried.
+- Indentation, layouts, the other two units and the other refusals are only tested.
+
+## Size
+There's no set limit. A million blanks with a mirror each take about 1.5 s and 800 MB. Defaults
+nested 100,000 deep work, but a chain of a million overflows the stack, which is a panic. Plain text
+spells out every mirror, so a chain of defaults that each mirror the last one twice doubles it at
+each link. Snippet text stays short.
