@@ -21,6 +21,8 @@ fn find_shown(template: Template) -> List<Bool> {
   var is_shown = List.filled(template.blanks.size, false)
   var waiting = indexes_in(template.before) + indexes_in(template.after)
   while waiting.pop() is some(index) {
+    decreases (is_shown.count(shown => not shown), waiting.size)
+
     if is_shown[index] { continue }
     is_shown[index] = true
     waiting.append(indexes_in(template.blanks[index].pieces()))
