@@ -33,3 +33,13 @@ test "a name is used once, even inside a default" {
 test "the cursor can't be inside a default" {
   expect Snippet([:nested("a", [:cursor])]) fails :cursor_in_default
 }
+
+test "a choice keeps all of its options in order, even those that repeat" {
+  level = Snippet([:choice("level", ["warn", "debug", "info", "debug", "error"])])
+  expect level.to_snippet_text() == `${1|warn,debug,info,debug,error|}$0`
+
+  years = List.filled_by(300, at => "{2100 - at}")
+  year = Snippet([:choice("year", years)])
+  expect year.to_snippet_text() == "$\{1|{years.join(",")}|}$0"
+  expect year.to_plain(:bytes).stops[0].options == years
+}

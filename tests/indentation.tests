@@ -43,3 +43,16 @@ test "CR LF and CR are line breaks as well" {
   expect plain_text([:text(" "), :blank("a", "1\r\n2\r3"), :choice("b", ["\r\n"])])
     == " 1\n 2\n 3\n "
 }
+
+test "an inserted snippet's defaults and options are indented, and so is what follows its cursor" {
+  inner = Snippet([:choice("a", ["1\n2", "3\n4"]), :blank("b", "5\n6"), :cursor, :text("\n.")])
+  expect Snippet([:text("\t"), :insert(inner)]).to_snippet_text()
+    == "\t$\{1|1\n\t2,3\n\t4|}$\{2:5\n\t6}$0\n\t."
+}
+
+test "a default's leading space isn't indentation in the middle of a line" {
+  spaced = Part.nested("a", [:text(" "), :blank("b", "1\n2")])
+  expect plain_text([:text("\tx ="), spaced]) == "\tx = 1\n\t2"
+  expect plain_text([:text("\t"), :blank("x", ""), spaced]) == "\t 1\n\t2"
+  expect plain_text([:text("\tx ="), :nested("outer", [spaced])]) == "\tx = 1\n\t2"
+}

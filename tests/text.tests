@@ -18,3 +18,10 @@ test "text that looks like a stop is escaped" {
 test "a digit after the cursor doesn't join its number" {
   expect Snippet([:cursor, :text(""), :text("7")]).to_snippet_text() == `${0}7`
 }
+
+test "spaces and tabs at the end of a line are kept" {
+  text = "a  \nb\t\n \n "
+  expect Snippet([:text(text)]).to_snippet_text() == "{text}$0"
+  expect Snippet([:blank("a", text)]).to_snippet_text() == "$\{1:{text}}$0"
+  expect Snippet([:choice("a", [text])]).to_snippet_text() == "$\{1|{text}|}$0"
+}
