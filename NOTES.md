@@ -16,7 +16,7 @@ SPEC.md leaves these open. Each has the answer that the package gives today.
 7. An editor without snippet support gets the same text and stops as one with it.
 
 ## Other rules
-- CR LF and a lone CR in an author's text are line breaks, and come out as the layout's line ending.
+- CR LF and a lone CR in an author's text are line breaks, and come out as the layout's line ending. A CR LF is one break even if it's divided between two texts that touch, unless they're in different snippets.
 - A line's indentation is its leading spaces and tabs, up to the first other character or stop. What a blank holds doesn't count towards it.
 - An empty line isn't indented. The line after a text's last line break is, since something may follow there.
 - A mirror of several lines keeps the indentation of its blank, and not that of its own line.

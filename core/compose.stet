@@ -21,6 +21,8 @@ type Run {
   pieces: List<Piece> = [],
   cursor: Cursor = :unmarked,
   line: Line = Line(),
+  // Whether the last thing that was added is a line break that the author wrote as a CR.
+  is_after_cr: Bool = false,
 }
 
 // The position of the piece that will become the final cursor. Until then each cursor is an empty
@@ -78,7 +80,7 @@ fn rehome_orphans(edit template: Template) {
 fn Draft.add(edit self, part: Part, edit run: Run) fails Problem {
   // allow(may-not-terminate): It goes only as deep as the author's own parts are nested.
   match part {
-    :text(text) => run.add(:text(lines.with_line_feeds(text)))
+    :text(text) => run.add_text(text)
     :blank(name, default) => @add_blank(name, [:text(default)], edit run)
     :nested(name, default) => @add_blank(name, default, edit run)
     :choice(name, options) => @add_choice(name, options, edit run)
@@ -173,8 +175,16 @@ fn Draft.add_unnamed(edit self) -> Size {
   @blanks.size - 1
 }
 
+// Adds an author's text, which may begin with the second half of a CR LF.
+fn Run.add_text(edit self, text: Str) {
+  if text.is_empty() { return }
+  @add(:text(lines.with_line_feeds(if @is_after_cr { text.trim_prefix("\n") } else { text })))
+  @is_after_cr = text.ends_with("\r")
+}
+
 // Texts that touch are joined, so it makes no difference how the author divided them.
 fn Run.add(edit self, take piece: Piece) {
+  @is_after_cr = false
   if piece is :text(text) {
     if text.is_empty() { return }
     @line.pass_text(text)

@@ -25,3 +25,10 @@ test "spaces and tabs at the end of a line are kept" {
   expect Snippet([:blank("a", text)]).to_snippet_text() == "$\{1:{text}}$0"
   expect Snippet([:choice("a", [text])]).to_snippet_text() == "$\{1|{text}|}$0"
 }
+
+test "a CR LF is one line break, even if it's divided between two texts" {
+  expect Snippet([:text("a\r"), :text("\nb")]).to_snippet_text() == "a\nb$0"
+  expect Snippet([:text("a\r"), :text(""), :text("\n"), :text("\nb")]).to_snippet_text()
+    == "a\n\nb$0"
+  expect Snippet([:text("a\r"), :cursor, :text("\nb")]).to_snippet_text() == "a\n$0\nb"
+}
