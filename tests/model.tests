@@ -1,28 +1,34 @@
-// A slow model of which blanks are linked, how they're numbered and what's refused, written from
-// SPEC.md and NOTES.md. It knows each blank by its snippet's number and its name, as in "2/a".
-import snippets { Link }
+// A slow model of a snippet's exact text, which blanks are linked, how they're numbered and what's
+// refused, written from SPEC.md and NOTES.md. It works a character at a time, and knows each blank
+// by its snippet's number and its name, as in "2/a".
+import snippets { Layout, Link }
 import ./editor
 import ./recipes { Step }
 
-type Node = text(Text) | blank(Text)
-type Token = text(Text) | open(Text) | close
+type Node = char(Char) | blank(Text)
+type Token = char(Char) | open(Text) | close
 type Refusal = own_mirror | link_to_nothing
 
 type Model {
   snippet_count: Int = 0,
-  defaults: Map<Text, List<Node>> = Map(),
+  // Each blank's default, or all of its options.
+  contents: Map<Text, List<List<Node>>> = Map(),
+  choices: Set<Text> = Set(),
   same_as: Map<Text, Text> = Map(),
 }
 
 // One snippet as it's read. The order is that of visiting, and includes the cursors.
 type Reading { number: Int, order: List<Text> = [], cursors: List<Text> = [] }
 
+// Where some steps stand. A default is in mid-line if more than indentation comes before it.
+type Setting { in_default: Bool = false, in_mid_line: Bool = false }
+
 type Finished { number: Int, body: List<Node>, order: List<Text>, cursor: Text? }
 
 fn Model.read_snippet(edit self, steps: [Step]) -> Finished fails Refusal {
   @snippet_count += 1
   var reading = Reading { number: @snippet_count }
-  body = @read(steps, edit reading, in_default: false)
+  body = @read(steps, edit reading, Setting {})
   _ = @unfold(body, inside: [])
 
   has_own = steps.any(step => step is :cursor)
@@ -30,42 +36,97 @@ fn Model.read_snippet(edit self, steps: [Step]) -> Finished fails Refusal {
   Finished { number: reading.number, body, order: reading.order.filter(id => id != cursor), cursor }
 }
 
-fn Model.read(edit self, steps: [Step], edit reading: Reading, in_default: Bool) -> List<Node>
+fn Model.read(edit self, steps: [Step], edit reading: Reading, setting: Setting) -> List<Node>
     fails Refusal {
   var nodes = List<Node>()
   here = reading.number
   for step in steps {
+    (indent, in_mid_line) = last_line(nodes, setting)
+    within = Setting { in_default: true, in_mid_line }
+    known = @contents.size
     match step {
-      :text(text) => nodes.push(:text(text))
+      :text(text) => for char in text.chars {
+        if char == '\n' and nodes.last() == :char('\r') { _ = nodes.pop() }
+        nodes.push(:char(char))
+      }
       :mirror(name) => nodes.push(:blank("{here}/{name}"))
       :cursor => nodes.push(:blank("{here}/cursor"))
-      :blank(name, default) => nodes.push(@declare("{here}/{name}", default, edit reading))
+      :blank(name, default) => nodes.push(@declare(name, [default], edit reading, within))
       :choice(name, options) => {
-        nodes.push(@declare("{here}/{name}", [:text(options[0])], edit reading))
+        @choices.add("{here}/{name}")
+        nodes.push(@declare(name, options.map(only_text), edit reading, within))
       }
       :insert(inner_steps, links) => {
         inner = @read_snippet(inner_steps)
         @link(inner, here, links)
-        nodes.extend(inner.body)
+        nodes.append(indented(inner.body, indent))
         reading.order.extend(inner.order)
         if inner.cursor is some(cursor) {
           reading.order.push(cursor)
-          if not in_default { reading.cursors.push(cursor) }
+          if not setting.in_default { reading.cursors.push(cursor) }
         }
       }
     }
+
+    @change_contents(from: known, content => indented(content, indent))
   }
 
-  nodes
+  nodes.map(node => if node == :char('\r') { Node.char('\n') } else { node })
 }
 
-fn Model.declare(edit self, id: Text, default: [Step], edit reading: Reading) -> Node
-    fails Refusal {
+fn only_text(text: Text) -> List<Step> { [:text(text)] }
+
+fn Model.declare(
+  edit self,
+  name: Str,
+  contents: [List<Step>],
+  edit reading: Reading,
+  setting: Setting,
+) -> Node fails Refusal {
+  id = "{reading.number}/{name}"
   reading.order.push(id)
-  nodes = @read(default, edit reading, in_default: true)
-  @defaults[id] = nodes
+  all_read = contents.map(steps => @read(steps, edit reading, setting))
+  @contents[id] = all_read
   :blank(id)
 }
+
+fn Model.change_contents(edit self, from: Size, change: fn([Node]) -> List<Node>) {
+  for id in @contents.keys()[from..] {
+    for edit content in @contents[id] { content = change(content) }
+  }
+}
+
+// Returns the indentation that these nodes give their last line, and whether it has more than that.
+fn last_line(nodes: [Node], setting: Setting) -> (List<Node>, Bool) {
+  last_break = nodes.find_last_where(node => node is :char('\n' | '\r'))
+  if last_break is none and setting.in_mid_line { return ([], true) }
+
+  line = nodes[(last_break else -1) + 1..]
+  content = line.find_where(node => node is not :char(' ' | '\t'))
+  (line[..(content else line.size)], content is not none)
+}
+
+fn indented(nodes: [Node], indent: [Node]) -> List<Node> {
+  var out = List<Node>()
+  for at, node in nodes {
+    out.push(node)
+    if node == :char('\n') and nodes.get(at + 1) != :char('\n') { out.extend(indent) }
+  }
+
+  out
+}
+
+fn laid_out(nodes: [Node], layout: Layout) -> List<Node> {
+  tab = if layout.spaces_per_tab is some(width) { " ".repeat(width) } else { "\t" }
+  line_ending = if layout.line_ending is :crlf { "\r\n" } else { "\n" }
+  replaced(indented(replaced(nodes, '\t', tab), nodes_of(layout.indent)), '\n', line_ending)
+}
+
+fn replaced(nodes: [Node], char: Char, text: Str) -> List<Node> {
+  nodes.flat_map(node => if node == :char(char) { nodes_of(text) } else { [node] })
+}
+
+fn nodes_of(text: Str) -> List<Node> { text.char_list().map(char => Node.char(char)) }
 
 fn Model.link(edit self, inner: Finished, here: Int, links: [Link]) fails Refusal {
   tokens = @unfold(inner.body, inside: [])
@@ -93,12 +154,15 @@ fn Model.unfold(self, nodes: [Node], inside: List<Text>) -> List<Token> fails Re
   var tokens = List<Token>()
   for node in nodes {
     match node {
-      :text(text) => tokens.push(:text(text))
+      :char(char) => tokens.push(:char(char))
       :blank(alias) => {
         id = @resolve(alias)
         if inside.has(id) { fail :own_mirror }
         tokens.push(:open(id))
-        if @defaults.get(id) is some(default) { tokens.append(@unfold(default, inside + [id])) }
+        if @contents.get(id) is some([default, ..]) {
+          tokens.append(@unfold(default, inside + [id]))
+        }
+
         tokens.push(:close)
       }
     }
@@ -107,46 +171,58 @@ fn Model.unfold(self, nodes: [Node], inside: List<Text>) -> List<Token> fails Re
   tokens
 }
 
-// Returns the text with each stop written as <NUMBER:TEXT>.
-fn expected_marks(steps: [Step]) -> Text fails Refusal {
+// The text with each stop written as <NUMBER:TEXT>, and the options of each choice by its number.
+data Expected { marked: Text, options: Map<Int, List<Text>> }
+
+fn predict(steps: [Step], layout: Layout) -> Expected fails Refusal {
   var model = Model {}
   snippet = model.read_snippet(steps)
-  tokens = model.unfold(snippet.body, inside: [])
+  model.change_contents(from: 0, content => laid_out(content, layout))
+  tokens = model.unfold(laid_out(snippet.body, layout), inside: [])
   stops = snippet.order.filter(id => tokens.has(:open(id)))
   marks = tokens.map(token => match token {
-    :text(text) => text
+    :char(char) => "{char}"
     :open(id) if id == snippet.cursor => "<0:"
     :open(id) => "<{(stops.find(id) else panic("a blank is never visited")) + 1}:"
     :close => ">"
   })
 
-  marks.join("") + if snippet.cursor is none { "<0:>" } else { "" }
+  var options = Map<Int, List<Text>>()
+  for at, id in stops {
+    if model.choices.has(id) { options[at + 1] = model.contents[id].map(text_of) }
+  }
+
+  Expected { marked: marks.join("") + if snippet.cursor is none { "<0:>" } else { "" }, options }
 }
 
-// The model leaves indentation and line endings to the examples.
-fn without_layout(text: [u8]) -> Text {
-  text.filter(byte => byte is not (' ' | '\t' | '\r')).utf8_lossy()
+fn text_of(option: List<Node>) -> Text {
+  option
+    .map(node => if node is :char(char) { "{char}" } else { panic("a stop in an option") })
+    .join("")
 }
 
-test "random snippets are linked, numbered and refused as the model says" {
+test "random snippets are linked, numbered, laid out and refused as the model says" {
   var built = 0, own_mirrors = 0
   for seed in 0..4000 {
     steps = recipes.draw(u64(seed))
+    layout = recipes.draw_layout(u64(seed))
     snippet = recipes.build(steps) catch problem {
       match problem {
         :contains_own_mirror(_) => {
-          expect expected_marks(steps) fails :own_mirror
+          expect predict(steps, layout) fails :own_mirror
           own_mirrors += 1
         }
-        :unknown_inner_name(_) => expect expected_marks(steps) fails :link_to_nothing
+        :unknown_inner_name(_) => expect predict(steps, layout) fails :link_to_nothing
         else => panic("seed {seed}: {problem}")
       }
 
       continue
     }
 
-    marked = editor.expand(snippet.to_snippet_text()).marked
-    expect without_layout(marked) == without_layout(expected_marks(steps))
+    expected = predict(steps, layout)
+    buffer = editor.expand(snippet.to_snippet_text(layout))
+    expect buffer.marked.utf8_lossy() == expected.marked
+    expect buffer.options == expected.options
     built += 1
   }
 

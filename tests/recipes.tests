@@ -1,7 +1,7 @@
 // Random recipes for snippets. Every snippet names its blanks 0, 1, 2 and so on, so names always
 // collide between snippets. Names are seldom wrong, since that would hide everything else.
 import random { Rng }
-import snippets { Link, Part, Snippet }
+import snippets { Layout, Link, Part, Snippet }
 
 // A Part, except that an inserted snippet is still a list of steps.
 pub type Step =
@@ -17,10 +17,12 @@ pub fn build(steps: [Step]) -> Snippet fails snippets.Problem { Snippet(parts_fo
 fn parts_for(steps: [Step]) -> List<Part> fails snippets.Problem {
   steps.map(step => match step {
     :text(text) => Part.text(text)
+    :blank(name, [:text(default)]) => Part.blank(name, default)
     :blank(name, default) => Part.nested(name, parts_for(default))
     :choice(name, options) => Part.choice(name, options)
     :mirror(name) => Part.mirror(name)
     :cursor => Part.cursor
+    :insert(inner, []) => Part.insert(build(inner))
     :insert(inner, links) => Part.insert_linked(build(inner), links)
   })
 }
@@ -31,6 +33,18 @@ type Names { declared: Int = 0, needed: Int = 0 }
 pub fn draw(seed: u64) -> List<Step> {
   var rng = random.new(seed)
   draw_snippet(edit rng, depth: 3).0
+}
+
+// Every other seed gets the layout that changes nothing.
+pub fn draw_layout(seed: u64) -> Layout {
+  if seed % 2 == 0 { return Layout {} }
+
+  var rng = random.new(~seed)
+  Layout {
+    indent: ["", " ", "\t", "\t  ", "$,é"][rng.below(5)],
+    spaces_per_tab: snippets.TabWidth.of(rng.below(12) - 3),
+    line_ending: if rng.below(2) == 0 { :lf } else { :crlf },
+  }
 }
 
 fn draw_snippet(edit rng: Rng, depth: Int) -> (List<Step>, Names) {
@@ -49,7 +63,7 @@ fn draw_step(edit rng: Rng, edit names: Names, depth: Int) -> Step {
   match rng.below(if depth > 0 { 9 } else { 5 }) {
     0 | 1 => :text(draw_text(edit rng, rng.below(4)))
     2 => :blank(names.fresh(), [:text(draw_text(edit rng, rng.below(3)))])
-    3 => :choice(names.fresh(), List.filled_by(1 + rng.below(2), _ => draw_text(edit rng, 2)))
+    3 => :choice(names.fresh(), List.filled_by(1 + rng.below(5), _ => draw_text(edit rng, 2)))
     4 => :mirror(names.pick(edit rng))
     5 | 6 => {
       name = names.fresh()
@@ -81,13 +95,17 @@ const fragments: List<Text> = [
   "|",
   ",",
   ":",
+  "0",
   "1",
+  "9",
   "a",
   "é",
   "😀",
   "\n",
   "\n  ",
+  "\n\t",
   "\r\n",
+  "\r",
   " ",
   "\t",
 ]
