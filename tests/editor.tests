@@ -3,7 +3,7 @@
 import snippets { Layout, Range, Snippet }
 import ./recipes
 
-type Node = byte(u8) | stop(Int)
+type Node = byte(u8) | stop(number: Int, has_default: Bool)
 
 // What an editor shows once it has expanded a snippet. Stop 0 is the final cursor.
 pub data Buffer {
@@ -11,6 +11,8 @@ pub data Buffer {
   // The same, with each stop written as <NUMBER:TEXT>.
   marked: List<u8> = [],
   ranges: Map<Int, List<Range>> = Map(),
+  // Where each default is written out, as opposed to being repeated.
+  origins: Map<Int, Range> = Map(),
   options: Map<Int, List<Text>> = Map(),
 }
 
@@ -27,25 +29,25 @@ pub fn expand(source: Str) -> Buffer {
   if reader.at < source.size { panic("a brace closes nothing") }
 
   var buffer = Buffer { options: reader.options }
-  buffer.show(body, reader.defaults)
+  buffer.show(body, reader.defaults, is_copy: false)
   buffer
 }
 
 fn Reader.read_nodes(edit self) -> List<Node> {
   var nodes = List<Node>()
   while @at < @source.size and @source[@at] != '}' {
-    nodes.push(if @accept('$') { :stop(@read_stop()) } else { :byte(@read_byte("$}\\")) })
+    nodes.push(if @accept('$') { @read_stop() } else { :byte(@read_byte("$}\\")) })
   }
 
   nodes
 }
 
-fn Reader.read_stop(edit self) -> Int {
+fn Reader.read_stop(edit self) -> Node {
   has_braces = @accept('{')
   start = @at
   while @source.get(@at) is some('0'..='9') { @at += 1 }
   number = @source[start..@at].to_int() else panic("a dollar sign has no number")
-  if not has_braces or @accept('}') { return number }
+  if not has_braces or @accept('}') { return :stop(number, has_default: false) }
 
   var default = List<Node>()
   if @accept(':') {
@@ -59,7 +61,7 @@ fn Reader.read_stop(edit self) -> Int {
   if not @accept('}') { panic("a stop isn't closed") }
   if @defaults.has(number) { panic("a stop has two defaults") }
   @defaults[number] = default
-  number
+  :stop(number, has_default: true)
 }
 
 fn Reader.read_options(edit self) -> List<Text> {
@@ -91,19 +93,26 @@ fn Reader.accept(edit self, byte: u8) -> Bool {
   true
 }
 
-fn Buffer.show(edit self, nodes: [Node], defaults: Map<Int, List<Node>>) {
+fn Buffer.show(edit self, nodes: [Node], defaults: Map<Int, List<Node>>, is_copy: Bool) {
   for node in nodes {
     match node {
       :byte(byte) => {
         @text.push(byte)
         @marked.push(byte)
       }
-      :stop(number) => {
+      :stop(number, has_default) => {
         start = @text.size
+        is_origin = has_default and not is_copy
         @marked.extend("<{number}:")
-        if defaults.get(number) is some(default) { @show(default, defaults) }
+        if defaults.get(number) is some(default) {
+          @show(default, defaults, is_copy: not is_origin)
+        }
+
         @marked.push('>')
-        @ranges.get_or_insert(number, []).push(Range { start, end: @text.size })
+
+        range = Range { start, end: @text.size }
+        @ranges.get_or_insert(number, []).push(range)
+        if is_origin { @origins[number] = range }
       }
     }
   }
@@ -118,8 +127,10 @@ fn expect_same_in_both_editors(snippet: Snippet, layout: Layout) {
 
   for at, stop in plain.stops {
     expect stop.number == at + 1
-    ranges = (stop.mirrors + [stop.range]).sorted_by(range => range.start)
-    expect buffer.ranges[stop.number] == ranges
+    ranges = buffer.ranges[stop.number]
+    own = ranges.find(stop.range) else panic("the editor has no such range")
+    expect stop.mirrors == ranges[..own] + ranges[own + 1..]
+    if stop.range.start < stop.range.end { expect stop.range == buffer.origins[stop.number] }
     expect (buffer.options.get(stop.number) else []) == stop.options
   }
 }
@@ -151,10 +162,11 @@ test "any text arrives as it was written, in a body, a default or an option" (te
 
 test "each unit gives positions of the same places" (seed: u64) {
   snippet = recipes.build(recipes.draw(seed)) catch _ { return }
-  plain = snippet.to_plain(:bytes)
+  layout = recipes.draw_layout(seed)
+  plain = snippet.to_plain(:bytes, layout)
   before = positions(plain).map(at => plain.text.first_bytes(at).char_list())
-  expect positions(snippet.to_plain(:code_points)) == before.map(chars => chars.size)
-  expect positions(snippet.to_plain(:utf16))
+  expect positions(snippet.to_plain(:code_points, layout)) == before.map(chars => chars.size)
+  expect positions(snippet.to_plain(:utf16, layout))
     == before.map(chars => chars.size + chars.count(char => Int(char) > 0xFFFF))
 }
 
