@@ -66,8 +66,8 @@ A snippet, default or option of several lines is indented like the line that it'
 ## What's proved
 - In a snippet that's accepted, no default contains its own mirror, even by way of other blanks or
   links. The search for such a circle reports only real ones.
-- In plain text with positions in bytes, every range that's listed as a mirror holds the same text
-  as its blank's range, under any layout. That every mirror is listed is only tested.
+- In plain text, every range that's listed as a mirror holds the same text as its blank's range, in
+  each of the three units and under any layout. That every mirror is listed is only tested.
 - Plain text's stops are numbered 1, 2, 3 and so on.
 - The new numbers that close a gap skip none, keep the order, and never give two blanks the same
   one. Finding the gaps and applying those numbers is only tested.
@@ -81,7 +81,7 @@ A snippet, default or option of several lines is indented like the line that it'
   circular are tested against a model, on thousands of random snippets.
 - That snippet text has the same text, stops and mirrors as plain text is tested on those too, with
   a stand-in editor that follows the protocol's grammar. No real editor was tried.
-- Indentation, layouts, the other two units and the other refusals are only tested.
+- Indentation, layouts and the other refusals are only tested.
 
 ## Size
 There's no set limit. A million blanks with a mirror each take about 1.5 s and 800 MB. Defaults

@@ -93,7 +93,7 @@ pub fn Snippet.to_snippet_text(self, layout: Layout = Layout {}) -> Text {
 // ASCII.
 pub fn Snippet.to_plain(self, unit: Unit, layout: Layout = Layout {}) -> Plain {
   claim plain.is_numbered_from_one(result)
-  claim if unit is :bytes { plain.mirrors_match(result) }
+  claim plain.mirrors_match(result, unit)
 
   plain.write(layouts.apply(layout, @template), unit)
 }

@@ -25,14 +25,24 @@ pub data Stop {
 // The stops are in visiting order, and the cursor comes after the last of them.
 pub data Plain { text: Text, stops: List<Stop>, cursor: Size }
 
-// Says whether each mirror's range holds the same bytes as its blank's.
-pub spec fn mirrors_match(plain: Plain) -> Bool {
-  every stop in plain.stops {
-    every mirror in stop.mirrors { hold_same(plain.text, mirror, stop.range) }
+// Returns a text as an editor that counts in this unit holds it.
+spec fn encoded(text: [u8], unit: Unit) -> [Int] {
+  opaque
+  match unit {
+    :bytes => text.map(byte => Int(byte))
+    :utf16 => utf16_of_utf8(text).map(code => Int(code))
+    :code_points => utf8_chars(text)
   }
 }
 
-spec fn hold_same(text: [u8], a: Range, b: Range) -> Bool {
+// Says whether each mirror's range holds the same text as its blank's.
+pub spec fn mirrors_match(plain: Plain, unit: Unit) -> Bool {
+  every stop in plain.stops {
+    every mirror in stop.mirrors { hold_same(encoded(plain.text, unit), mirror, stop.range) }
+  }
+}
+
+spec fn hold_same(text: [Int], a: Range, b: Range) -> Bool {
   a.start <= a.end <= text.size
     and b.start <= b.end <= text.size
     and text[a.start..a.end] == text[b.start..b.end]
@@ -49,7 +59,7 @@ type Writer { unit: Unit, text: Text = "", position: Size = 0, places: List<Plac
 
 pub fn write(template: Template, unit: Unit) -> Plain {
   claim is_numbered_from_one(result)
-  claim if unit is :bytes { mirrors_match(result) }
+  claim mirrors_match(result, unit)
 
   var writer = Writer { unit, places: List.filled(template.blanks.size, Places {}) }
   writer.write_pieces(template.before, template.blanks, in_mirror: false)
@@ -60,10 +70,7 @@ pub fn write(template: Template, unit: Unit) -> Plain {
   for index, blank in template.blanks {
     invariant stops.size == index and every at, stop in stops { stop.number == at + 1 }
 
-    proof if unit is :bytes {
-      places_agree(writer.text, writer.places[index], index, template.blanks)
-    }
-
+    proof places_agree(written(writer), writer.places[index], index, template.blanks, unit)
     stops.push(stop_for(index, blank, writer.places[index]))
   }
 
@@ -114,6 +121,10 @@ fn Writer.write_blank(edit self, index: Size, blanks: [Blank], is_mirror: Bool) 
 }
 
 fn Writer.write_text(edit self, text: Str) {
+  claim written(self) == written(old self) + encoded(text, @unit)
+  claim @position == old @position + encoded(text, @unit).size
+
+  proof encoding_joins(@text, text, @unit)
   @text.add(text)
   @position += match @unit {
     :bytes => text.size

@@ -3,19 +3,34 @@
 
 part of plain
 
+spec fn written(writer: Writer) -> [Int] { encoded(writer.text, writer.unit) }
+
+proof fn encoding_joins(first: Str, second: Str, unit: Unit) {
+  claim encoded(first.bytes + second.bytes, unit) == encoded(first, unit) + encoded(second, unit)
+  claim encoded(second, :code_points).size == second.char_count()
+
+  utf16_join(first, second)
+  utf8_chars_join(first, second)
+  utf8_chars_size(second)
+}
+
 // Returns the text of some pieces, leaving out any blanks below this depth.
-spec fn unfolded(pieces: [Piece], blanks: [Blank], depth: Int) -> [u8] {
+spec fn unfolded(pieces: [Piece], blanks: [Blank], unit: Unit, depth: Int) -> [Int] {
   decreases (max(depth, 0), pieces.size)
 
   last = pieces.last() else return []
-  before = unfolded(pieces[..pieces.size - 1], blanks, depth)
+  before = unfolded(pieces[..pieces.size - 1], blanks, unit, depth)
   match last {
-    :text(text) => before + text.bytes
+    :text(text) => before + encoded(text, unit)
     :blank(index) | :mirror(index) => {
       if depth <= 0 or index >= blanks.size { return before }
       match blanks[index].content {
-        :default(inner) => before + unfolded(inner, blanks, depth - 1)
-        :choice(options) => if options.size > 0 { before + options[0].bytes } else { before }
+        :default(inner) => before + unfolded(inner, blanks, unit, depth - 1)
+        :choice(options) => if options.size > 0 {
+          before + encoded(options[0], unit)
+        } else {
+          before
+        }
       }
     }
   }
@@ -23,52 +38,62 @@ spec fn unfolded(pieces: [Piece], blanks: [Blank], depth: Int) -> [u8] {
 
 spec data Depth { levels: Int }
 
-spec fn settles_by(enough: Depth, pieces: [Piece], blanks: [Blank], text: [u8]) -> Bool {
+spec fn settles_by(
+  enough: Depth,
+  pieces: [Piece],
+  blanks: [Blank],
+  unit: Unit,
+  text: [Int],
+) -> Bool {
   every depth: Depth {
-    if depth.levels >= enough.levels { unfolded(pieces, blanks, depth.levels) == text }
+    if depth.levels >= enough.levels { unfolded(pieces, blanks, unit, depth.levels) == text }
   }
 }
 
 // Says whether the pieces unfold to this text, once the depth is enough to leave nothing out.
-spec fn reads_as(pieces: [Piece], blanks: [Blank], text: [u8]) -> Bool {
+spec fn reads_as(pieces: [Piece], blanks: [Blank], unit: Unit, text: [Int]) -> Bool {
   opaque
-  any enough: Depth { settles_by(enough, pieces, blanks, text) }
+  any enough: Depth { settles_by(enough, pieces, blanks, unit, text) }
 }
 
-spec fn holds(text: [u8], range: Range, index: Size, blanks: [Blank]) -> Bool {
+spec fn holds(text: [Int], range: Range, index: Size, blanks: [Blank], unit: Unit) -> Bool {
   range.start <= range.end <= text.size
-    and reads_as([:blank(index)], blanks, text[range.start..range.end])
+    and reads_as([:blank(index)], blanks, unit, text[range.start..range.end])
 }
 
-spec fn all_hold(text: [u8], places: Places, index: Size, blanks: [Blank]) -> Bool {
-  (if places.own is some(own) { holds(text, own, index, blanks) } else { true })
-    and every mirror in places.mirrors { holds(text, mirror, index, blanks) }
+spec fn all_hold(text: [Int], places: Places, index: Size, blanks: [Blank], unit: Unit) -> Bool {
+  (if places.own is some(own) { holds(text, own, index, blanks, unit) } else { true })
+    and every mirror in places.mirrors { holds(text, mirror, index, blanks, unit) }
 }
 
 spec fn is_sound(writer: Writer, blanks: [Blank]) -> Bool {
-  if writer.unit is :bytes {
-    writer.position == writer.text.size
-      and every index, places in writer.places { all_hold(writer.text, places, index, blanks) }
-  } else {
-    true
+  writer.position == written(writer).size and every index, places in writer.places {
+    all_hold(written(writer), places, index, blanks, writer.unit)
   }
 }
 
 spec fn has_added(before: Writer, after: Writer, pieces: [Piece], blanks: [Blank]) -> Bool {
   after.unit == before.unit
     and after.places.size == before.places.size
-    and before.text.bytes.is_prefix_of(after.text.bytes)
-    and reads_as(pieces, blanks, after.text.bytes[before.text.size..])
+    and written(before).is_prefix_of(written(after))
+    and reads_as(pieces, blanks, after.unit, written(after)[written(before).size..])
 }
 
-proof fn settled(enough: Depth, pieces: [Piece], blanks: [Blank], text: [u8]) {
-  require settles_by(enough, pieces, blanks, text)
-  claim reads_as(pieces, blanks, text)
+proof fn settled(enough: Depth, pieces: [Piece], blanks: [Blank], unit: Unit, text: [Int]) {
+  require settles_by(enough, pieces, blanks, unit, text)
+  claim reads_as(pieces, blanks, unit, text)
 }
 
-proof fn at_depth(enough: Depth, depth: Depth, pieces: [Piece], blanks: [Blank], text: [u8]) {
-  require settles_by(enough, pieces, blanks, text), depth.levels >= enough.levels
-  claim unfolded(pieces, blanks, depth.levels) == text
+proof fn at_depth(
+  enough: Depth,
+  depth: Depth,
+  pieces: [Piece],
+  blanks: [Blank],
+  unit: Unit,
+  text: [Int],
+) {
+  require settles_by(enough, pieces, blanks, unit, text), depth.levels >= enough.levels
+  claim unfolded(pieces, blanks, unit, depth.levels) == text
 }
 
 spec fn shown_pieces(blank: Blank) -> [Piece] {
@@ -82,19 +107,22 @@ proof fn blank_was_added(before: Writer, after: Writer, index: Size, blanks: [Bl
   require index < blanks.size and has_added(before, after, shown_pieces(blanks[index]), blanks)
   claim has_added(before, after, [:blank(index)], blanks)
 
-  text = after.text.bytes[before.text.size..]
+  unit = after.unit
+  text = written(after)[written(before).size..]
   inner = shown_pieces(blanks[index])
   prove every a: Depth {
-    if settles_by(a, inner, blanks, text) { reads_as([:blank(index)], blanks, text) }
+    if settles_by(a, inner, blanks, unit, text) { reads_as([:blank(index)], blanks, unit, text) }
   } by {
     enough = Depth { levels: max(a.levels, 0) + 1 }
     prove every depth: Depth {
-      if depth.levels >= enough.levels { unfolded([:blank(index)], blanks, depth.levels) == text }
+      if depth.levels >= enough.levels {
+        unfolded([:blank(index)], blanks, unit, depth.levels) == text
+      }
     } by {
-      at_depth(a, Depth { levels: depth.levels - 1 }, inner, blanks, text)
+      at_depth(a, Depth { levels: depth.levels - 1 }, inner, blanks, unit, text)
     }
 
-    settled(enough, [:blank(index)], blanks, text)
+    settled(enough, [:blank(index)], blanks, unit, text)
   }
 }
 
@@ -117,8 +145,8 @@ proof fn piece_was_added(
 }
 
 // Two ranges that both hold what a blank settles on are equal, since one depth is enough for both.
-proof fn places_agree(text: [u8], places: Places, index: Size, blanks: [Blank]) {
-  require all_hold(text, places, index, blanks)
+proof fn places_agree(text: [Int], places: Places, index: Size, blanks: [Blank], unit: Unit) {
+  require all_hold(text, places, index, blanks, unit)
   claim if places.own is some(own) {
     every mirror in places.mirrors { hold_same(text, mirror, own) }
   }
