@@ -1,7 +1,8 @@
 // Writes a template as dollar-sign snippet text.
 
-part proofs/dollar
+part proofs/dollar, proofs/dollar_stops
 
+import ./grammar { Scan, scan, scan_on, settled }
 import ./template { Blank, Piece, Template }
 
 const special_in_text = ascii_set("$}\\")
@@ -10,49 +11,113 @@ const special_in_text = ascii_set("$}\\")
 const special_in_option = ascii_set(",|\\")
 
 pub fn write(template: Template) -> Text {
+  claim if template.is_in_range() and template.reaches_all() {
+    grammar.has_stops_up_to(result, template.blanks.size)
+  }
+
   var out = List<u8>()
   write_pieces(edit out, template.before, template.blanks)
+  spec before = out
   write_bare_stop(edit out, 0, template.after)
+  spec cursor = out
   write_pieces(edit out, template.after, template.blanks)
+  proof all_was_written(before, cursor, out, template)
   out.into_text() else panic("escaping never splits a character")
 }
 
 fn write_pieces(edit out: List<u8>, pieces: [Piece], blanks: [Blank]) {
+  proved require is_ready(out, pieces)
+  claim has_written(old out, out, pieces, blanks)
+
   for at, piece in pieces {
+    invariant is_ready(out, pieces[at..]) and has_written(old out, out, pieces[..at], blanks)
+
+    spec before = out
     match piece {
-      :text(text) => write_escaped(edit out, text, special_in_text)
+      :text(text) => write_text(edit out, text)
       // allow(may-not-terminate): No blank is inside its own default.
       :blank(index) => write_blank(edit out, index, blanks, pieces[at + 1..])
       :mirror(index) => write_bare_stop(edit out, index + 1, pieces[at + 1..])
     }
+
+    proof piece_was_written(old out, before, out, pieces[..at], piece, blanks)
   }
 }
 
 fn write_blank(edit out: List<u8>, index: Size, blanks: [Blank], following: [Piece]) {
+  proved require is_ready(out, [])
+  claim is_ready(out, following) and has_written(old out, out, [:blank(index)], blanks)
+
   number = index + 1
   match blanks[index].content {
     :default([]) => write_bare_stop(edit out, number, following)
     :default(pieces) => {
-      out.extend("$\{{number}:")
+      open_stop(edit out, number)
+      out.push(':')
+      spec opened = out
       write_pieces(edit out, pieces, blanks)
+      proof default_was_written(old out, opened, out, index, blanks)
       out.push('}')
     }
-    :choice(options) => {
-      out.extend("$\{{number}|")
-      for at, option in options {
-        if at > 0 { out.push(',') }
-        write_escaped(edit out, option, special_in_option)
-      }
-
-      out.extend("|}")
-    }
+    :choice(options) => write_choice(edit out, number, options)
   }
 }
 
-// Writes a stop with no default. It needs braces if the next digit would be read as part of it.
+fn write_choice(edit out: List<u8>, number: Int, options: [Text]) {
+  proved require is_ready(out, []) and number >= 0
+  claim scan(out) == with_stop(old out, number)
+
+  open_stop(edit out, number)
+  out.push('|')
+  for at, option in options {
+    invariant scan(out) == Scan { ..with_stop(old out, number), mode: :options }
+
+    if at > 0 { out.push(',') }
+    proof option_has_no_stop(out, option)
+    write_escaped(edit out, option, special_in_option)
+  }
+
+  out.push('|')
+  out.push('}')
+}
+
+// Writes a stop with no default. It needs braces if a digit could come next, and join its number.
 fn write_bare_stop(edit out: List<u8>, number: Int, following: [Piece]) {
-  needs_braces = following is [:text(text), ..] and text.get(0) is some('0'..='9')
-  out.extend(if needs_braces { "$\{{number}}" } else { "${number}" })
+  proved require is_ready(out, []) and number >= 0
+  claim is_ready(out, following) and settled(scan(out)) == with_stop(old out, number)
+
+  if following is [:text(text), ..] and text.get(0) is (some('0'..='9') | none) {
+    open_stop(edit out, number)
+    out.push('}')
+  } else {
+    out.push('$')
+    write_number(edit out, number)
+  }
+}
+
+fn open_stop(edit out: List<u8>, number: Int) {
+  proved require is_ready(out, []) and number >= 0
+  claim scan(out) == Scan { ..settled(scan(old out)), mode: :number(number, true) }
+
+  out.push('$')
+  out.push('{')
+  write_number(edit out, number)
+}
+
+fn write_number(edit out: List<u8>, number: Int) {
+  proved require scan(out).mode is (:dollar | :brace) and number >= 0
+  claim scan(out) == Scan { ..scan(old out), mode: :number(number, scan(old out).mode is :brace) }
+
+  proof number_is_read(out, number)
+  out.extend("{number}")
+}
+
+fn write_text(edit out: List<u8>, text: Text) {
+  proved require is_ready(out, [:text(text)])
+  claim scan(out) == settled(scan(old out))
+
+  proof text_has_no_stop(out, text)
+  write_escaped(edit out, text, special_in_text)
 }
 
 fn write_escaped(edit out: List<u8>, text: [u8], special: AsciiSet) {

@@ -71,3 +71,43 @@ fn edit_texts_in(edit pieces: [Piece], change: fn(edit Text)) {
     if edit piece is :text(text) { change(edit text) }
   }
 }
+
+pub spec fn are_below(pieces: [Piece], limit: Int) -> Bool {
+  every piece in pieces {
+    if piece.index() is some(index) { index < limit }
+  }
+}
+
+pub spec fn show_only(blanks: [Blank], limit: Int) -> Bool {
+  every blank in blanks { are_below(blank.pieces(), limit) }
+}
+
+// Says whether every piece that shows a blank names one that's in the list.
+pub spec fn Template.is_in_range(self) -> Bool {
+  are_below(@before, @blanks.size)
+    and are_below(@after, @blanks.size)
+    and show_only(@blanks, @blanks.size)
+}
+
+// Says whether each of these blanks has its place in the default of the one before.
+pub spec fn is_nesting(walk: [Size], blanks: [Blank]) -> Bool {
+  every at in 1..walk.size {
+    walk[at - 1] < blanks.size and blanks[walk[at - 1]].pieces().has(:blank(walk[at]))
+  }
+}
+
+pub spec fn is_way_in(walk: [Size], pieces: [Piece], blanks: [Blank]) -> Bool {
+  walk.size > 0 and pieces.has(:blank(walk[0])) and is_nesting(walk, blanks)
+}
+
+// Says whether the blank has its place in the body, or some levels of defaults down from there.
+pub spec fn Template.reaches(self, index: Int) -> Bool {
+  any walk: List<Size> {
+    (is_way_in(walk, @before, @blanks) or is_way_in(walk, @after, @blanks))
+      and walk[walk.size - 1] == index
+  }
+}
+
+pub spec fn Template.reaches_all(self) -> Bool {
+  every index in 0..@blanks.size { @reaches(index) }
+}

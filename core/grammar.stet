@@ -1,0 +1,99 @@
+// How an editor finds the stops in snippet text, by the grammar of the Language Server Protocol.
+// Only claims use this. It's stricter than an editor, which would take a stray $, } or \ as text.
+
+pub spec type Mode =
+  | text
+  | text_escape
+  // After a $, and then after its {.
+  | dollar
+  | brace
+  | number(value: Int, has_brace: Bool)
+  | options
+  | option_escape
+  // After the | that ends the options.
+  | options_end
+  | malformed
+
+// What has been read so far. The depth is the number of defaults that are open.
+pub spec data Scan { mode: Mode, depth: Int, stops: List<Int> }
+
+// Says whether the text is well formed, and has one final cursor, stops 1 to `last`, and no others.
+pub spec fn has_stops_up_to(source: [u8], last: Int) -> Bool {
+  end = settled(scan(source))
+  end.mode is :text
+    and end.depth == 0
+    and end.stops.count(number => number == 0) == 1
+    and (every number in end.stops { 0 <= number <= last })
+    and every number in 1..last + 1 { end.stops.has(number) }
+}
+
+pub spec fn scan(source: [u8]) -> Scan {
+  scan_on(Scan { mode: :text, depth: 0, stops: [] }, source)
+}
+
+pub spec fn scan_on(start: Scan, source: [u8]) -> Scan {
+  byte = source.last() else return start
+  step(scan_on(start, source[..source.size - 1]), byte)
+}
+
+// Ends a number that has no brace, as anything but a digit does.
+pub spec fn settled(at: Scan) -> Scan {
+  if at.mode is :number(value, false) {
+    Scan { ..at, mode: :text, stops: at.stops + [value] }
+  } else {
+    at
+  }
+}
+
+pub spec fn step(at: Scan, byte: u8) -> Scan {
+  is_digit = '0' <= byte <= '9'
+  digit = Int(byte) - '0'
+  mode: Mode = match at.mode {
+    :dollar if byte == '{' => :brace
+    :dollar if is_digit => :number(digit, false)
+    :brace if is_digit => :number(digit, true)
+    :number(value, has_brace) if is_digit => :number(value * 10 + digit, has_brace)
+    :number(value, true) => return step_after_number(Scan { ..at, stops: at.stops + [value] }, byte)
+    :text | :number(_, false) => return step_in_text(settled(at), byte)
+    :text_escape if byte is ('$' | '}' | '\\') => :text
+    :options if byte == '\\' => :option_escape
+    :options if byte == '|' => :options_end
+    :options => :options
+    :option_escape if byte is (',' | '|' | '\\') => :options
+    :options_end if byte == '}' => :text
+    else => :malformed
+  }
+
+  Scan { ..at, mode }
+}
+
+spec fn step_in_text(at: Scan, byte: u8) -> Scan {
+  match byte {
+    '\\' => Scan { ..at, mode: :text_escape }
+    '$' => Scan { ..at, mode: :dollar }
+    '}' if at.depth > 0 => Scan { ..at, depth: at.depth - 1 }
+    '}' => Scan { ..at, mode: :malformed }
+    else => at
+  }
+}
+
+spec fn step_after_number(at: Scan, byte: u8) -> Scan {
+  match byte {
+    '}' => Scan { ..at, mode: :text }
+    ':' => Scan { ..at, mode: :text, depth: at.depth + 1 }
+    '|' => Scan { ..at, mode: :options }
+    else => Scan { ..at, mode: :malformed }
+  }
+}
+
+// The definitions above accept good text, and refuse a gap, a second cursor, none, or an open
+// default.
+pub proof fn judges_examples() {
+  claim has_stops_up_to(`${1:$2}$0`, 2)
+  claim has_stops_up_to(`\$0$0`, 0)
+  claim has_stops_up_to(`${1|$0|}$0`, 1)
+  claim not has_stops_up_to(`$2$0`, 2)
+  claim not has_stops_up_to(`$0$0`, 0)
+  claim not has_stops_up_to(`$01`, 1)
+  claim not has_stops_up_to(`$0${1:`, 1)
+}
