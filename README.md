@@ -68,6 +68,8 @@ A snippet, default or option of several lines is indented like the line that it'
   links. The search for such a circle reports only real ones.
 - In plain text, every range that's listed as a mirror holds the same text as its blank's range, in
   each of the three units and under any layout. That every mirror is listed is only tested.
+- Snippet text is well formed, has exactly one final cursor, and has stops 1, 2, 3 and so on with no
+  gap, under any layout.
 - Plain text's stops are numbered 1, 2, 3 and so on.
 - The new numbers that close a gap skip none, keep the order, and never give two blanks the same
   one. Finding the gaps and applying those numbers is only tested.
@@ -75,7 +77,6 @@ A snippet, default or option of several lines is indented like the line that it'
   and doesn't change what follows it. The stops that are written around it are only tested.
 
 ## What isn't
-- There's exactly one final cursor because a snippet is stored as the parts before and after it.
 - That each stop has a place in the plain text is checked on every call.
 - Which blanks are linked, the visiting order, which cursor is final and which snippets count as
   circular are tested against a model, on thousands of random snippets.

@@ -5,6 +5,7 @@ pub module
 import ./core/compose
 import ./core/cycles
 import ./core/dollar
+import ./core/grammar
 import ./core/layout as layouts
 import ./core/plain
 import ./core/template { Template }
@@ -74,7 +75,9 @@ Problem is Shown {
 }
 
 // A snippet that has been checked, so writing it out can't fail.
-pub type Snippet { internal template: Template }
+pub type Snippet { internal readonly template: Template }
+  // Each of its blanks has a place in the text, and nothing else is written as a stop.
+  claim @template.reaches_all() and @template.is_in_range()
 
 pub fn Snippet.new(parts: [Part]) -> Snippet fails Problem {
   // No default contains its own mirror, however many blanks and links lie between.
@@ -85,6 +88,9 @@ pub fn Snippet.new(parts: [Part]) -> Snippet fails Problem {
 
 // Returns dollar-sign snippet text, as the Language Server Protocol defines it.
 pub fn Snippet.to_snippet_text(self, layout: Layout = Layout {}) -> Text {
+  // An editor finds exactly one final cursor in it, and stops 1, 2, 3 and so on with no gap.
+  claim grammar.has_stops_up_to(result, @template.blanks.size)
+
   dollar.write(layouts.apply(layout, @template))
 }
 

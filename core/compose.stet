@@ -4,6 +4,7 @@ import ../snippets { Link, Part, Problem }
 import ./cycles
 import ./lines { Line }
 import ./numbering
+import ./orphans
 import ./template { Blank, Content, Piece, Template }
 
 type Draft {
@@ -30,21 +31,24 @@ type Run {
 type Cursor = unmarked | inserted(Size) | own(Size)
 
 pub fn compose(parts: [Part]) -> Template fails Problem {
-  claim if succeeds { cycles.has_no_cycle(result.blanks) }
+  claim if succeeds {
+    cycles.has_no_cycle(result.blanks) and result.is_in_range() and result.reaches_all()
+  }
 
   var draft = Draft {}, body = Run { is_default: false }
   for part in parts { draft.add(part, edit body) }
 
   var template = body.into_template(take draft.blanks)
   resolve_mirrors(edit template, draft.stand_ins, draft.names)
-  numbering.close_gaps(edit template)
-  rehome_orphans(edit template)
+  _ = numbering.close_gaps(edit template)
+  orphans.rehome(edit template)
   if cycles.find(template.blanks) is some(cycle) {
     // Inserted snippets have no cycles, so it took a name in this one to close this.
     names = cycle.filter_map(index => copy template.blanks[index].name)
     fail :contains_own_mirror(names.first() else panic("a cycle has a named blank"))
   }
 
+  proof orphans.all_are_reached(template)
   template
 }
 
@@ -54,25 +58,11 @@ fn resolve_mirrors(edit template: Template, stand_ins: Map<Size, Text>, names: M
     if not names.has(name) { fail :unknown_name(name) }
   }
 
-  template.edit_pieces(piece => {
+  template.replace_stops(piece => {
     if piece.index() is some(index) and stand_ins.get(index) is some(name) {
-      piece = :mirror(names[name])
-    }
-  })
-}
-
-// A link drops the inner blank's default, and with it the place of any blank in there. If that
-// blank still has mirrors, one of them becomes its place.
-fn rehome_orphans(edit template: Template) {
-  var has_place = List.filled(template.blanks.size, false)
-  template.edit_pieces(piece => {
-    if piece is :blank(index) { has_place[index] = true }
-  })
-
-  template.edit_pieces(piece => {
-    if piece is :mirror(index) and not has_place[index] {
-      has_place[index] = true
-      piece = :blank(index)
+      :mirror(names[name])
+    } else {
+      piece
     }
   })
 }
@@ -126,7 +116,7 @@ fn Draft.place(edit self, index: Size, edit run: Run) {
 
 fn Draft.insert(edit self, take inner: Template, links: [Link], edit run: Run) fails Problem {
   first = @blanks.size
-  inner.edit_pieces(piece => piece.renumber(index => first + index))
+  inner.replace_stops(piece => piece.renumbered(index => first + index))
   inner.edit_texts(text => lines.indent(edit text, run.line.indent))
 
   var inner_names = Map<Text, Size>()

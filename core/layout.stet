@@ -17,6 +17,10 @@ pub data Layout {
 
 // Each text is changed without regard to where it stands, so mirrors still match their blanks.
 pub fn apply(layout: Layout, take template: Template) -> Template {
+  claim result.has_same_stops(old template)
+  claim if (old template).is_in_range() { result.is_in_range() }
+  claim if (old template).reaches_all() { result.reaches_all() }
+
   template.edit_texts(text => {
     if layout.spaces_per_tab is some(width) { text = text.replace("\t", " ".repeat(width)) }
     lines.indent(edit text, layout.indent)

@@ -1,27 +1,91 @@
 // Keeps the stops numbered without gaps.
 
+part proofs/numbering
+
 import ./template { Blank, Piece, Template }
 
 // Drops the blanks that appear nowhere in the snippet's text, and renumbers the rest in order.
-pub fn close_gaps(edit template: Template) {
+// Returns the index that each one had.
+pub fn close_gaps(edit template: Template) -> ProofOnly<List<Size>> {
+  claim is_rising(result) and is_kept_from(template, old template, result)
+  claim template.is_in_range()
+  claim every index in 0..template.blanks.size { template.shows(index) }
+
   is_shown = find_shown(template)
   indexes = new_indexes(is_shown)
 
   var kept = List<Blank>()
+  spec var origins = List<Size>()
   for index, blank in take replace(edit template.blanks, []) {
-    if is_shown[index] { kept.push(blank) }
+    invariant kept.size == is_shown[..index].count(keep => keep)
+    invariant are_taken_from(kept, old template.blanks, origins)
+    invariant are_inverse(origins, indexes, is_shown[..index])
+
+    if is_shown[index] {
+      kept.push(blank)
+      spec origins += [index]
+    }
   }
 
+  spec chosen = kept
   template.blanks = kept
-  template.edit_pieces(piece => piece.renumber(index => indexes[index]))
+  renumber(edit template, indexes)
+  proof gaps_are_closed(template, old template, chosen, is_shown, indexes, origins)
+  proof_only(origins)
+}
+
+fn renumber(edit template: Template, indexes: [Size]) {
+  proved require template.is_below(indexes.size)
+  claim is_renumbered(template, old template, indexes)
+
+  template.replace_stops(piece => piece.renumbered(index => indexes[index]))
+}
+
+pub spec fn is_rising(origins: [Size]) -> Bool {
+  every later in 0..origins.size {
+    every earlier in 0..later { origins[earlier] < origins[later] }
+  }
+}
+
+// Says whether the new template is the old one with only the blanks at `origins`, in their order.
+pub spec fn is_kept_from(new: Template, was: Template, origins: [Size]) -> Bool {
+  origins.size == new.blanks.size
+    and new.is_cursor_marked == was.is_cursor_marked
+    and are_renumbered(new.before, was.before, origins)
+    and are_renumbered(new.after, was.after, origins)
+    and every at, blank in new.blanks {
+      origins[at] < was.blanks.size
+        and blank.name == was.blanks[origins[at]].name
+        and are_renumbered(blank.pieces(), was.blanks[origins[at]].pieces(), origins)
+    }
+}
+
+pub spec fn are_renumbered(new: [Piece], was: [Piece], origins: [Size]) -> Bool {
+  new.size == was.size and every at, piece in new {
+    if piece.index() is some(index) {
+      index < origins.size and was[at].index() == origins[index]
+    } else {
+      was[at] == piece
+    }
+  }
 }
 
 // Says for each blank whether it's in the body, or in the default of one that's shown.
 fn find_shown(template: Template) -> List<Bool> {
+  claim result.size == template.blanks.size
+  claim every index: Size {
+    is_called_for(index, result, template) == (result.get(index) == true)
+  }
+
   var is_shown = List.filled(template.blanks.size, false)
   var waiting = indexes_in(template.before) + indexes_in(template.after)
   while waiting.pop() is some(index) {
     decreases (is_shown.count(shown => not shown), waiting.size)
+    invariant is_shown.size == template.blanks.size
+    invariant every other: Size {
+      is_called_for(other, is_shown, template)
+        == (is_shown.get(other) == true or waiting.has(other))
+    }
 
     if is_shown[index] { continue }
     is_shown[index] = true

@@ -1,5 +1,7 @@
 // The form in which a finished snippet is kept.
 
+part proofs/template
+
 // A blank is named by its index in the template's list. Its content is kept there and nowhere else,
 // so a mirror can't come to differ from it.
 pub type Piece = text(Text) | blank(Size) | mirror(Size)
@@ -25,10 +27,11 @@ pub fn Piece.index(self) -> Size? {
   }
 }
 
-pub fn Piece.renumber(edit self, new_index: fn(Size) -> Size) {
-  match edit self {
-    :text(_) => {}
-    :blank(index) | :mirror(index) => index = new_index(index)
+pub fn Piece.renumbered(self, new_index: fn(Size) -> Size) -> Piece {
+  match self {
+    :text(_) => self
+    :blank(index) => :blank(new_index(index))
+    :mirror(index) => :mirror(new_index(index))
   }
 }
 
@@ -40,14 +43,28 @@ pub fn Blank.pieces(self) -> [Piece] {
   }
 }
 
-// Calls `change` on each piece of the body, and then on those of each default.
-pub fn Template.edit_pieces(edit self, change: fn(edit Piece)) {
-  for edit piece in @before { change(edit piece) }
-  for edit piece in @after { change(edit piece) }
-  for edit blank in @blanks {
-    if edit blank.content is :default(pieces) {
-      for edit piece in pieces { change(edit piece) }
-    }
+// Replaces each piece that shows a blank, in the body and in each default.
+pub fn Template.replace_stops(edit self, change: fn(Piece) -> Piece) {
+  claim are_replaced(@before, old @before, change) and are_replaced(@after, old @after, change)
+  claim @is_cursor_marked == old @is_cursor_marked and @blanks.size == old @blanks.size
+  claim every at, blank in @blanks { is_replaced(blank, (old @blanks)[at], change) }
+
+  replace_stops_in(edit @before, change)
+  replace_stops_in(edit @after, change)
+  for edit blank in @blanks { blank.replace_stops(change) }
+}
+
+fn Blank.replace_stops(edit self, change: fn(Piece) -> Piece) {
+  claim is_replaced(self, old self, change)
+
+  if edit @content is :default(pieces) { replace_stops_in(edit pieces, change) }
+}
+
+fn replace_stops_in(edit pieces: [Piece], change: fn(Piece) -> Piece) {
+  claim are_replaced(pieces, old pieces, change)
+
+  for edit piece in pieces {
+    if piece is not :text(_) { piece = change(piece) }
   }
 }
 
@@ -70,44 +87,4 @@ fn edit_texts_in(edit pieces: [Piece], change: fn(edit Text)) {
   for edit piece in pieces {
     if edit piece is :text(text) { change(edit text) }
   }
-}
-
-pub spec fn are_below(pieces: [Piece], limit: Int) -> Bool {
-  every piece in pieces {
-    if piece.index() is some(index) { index < limit }
-  }
-}
-
-pub spec fn show_only(blanks: [Blank], limit: Int) -> Bool {
-  every blank in blanks { are_below(blank.pieces(), limit) }
-}
-
-// Says whether every piece that shows a blank names one that's in the list.
-pub spec fn Template.is_in_range(self) -> Bool {
-  are_below(@before, @blanks.size)
-    and are_below(@after, @blanks.size)
-    and show_only(@blanks, @blanks.size)
-}
-
-// Says whether each of these blanks has its place in the default of the one before.
-pub spec fn is_nesting(walk: [Size], blanks: [Blank]) -> Bool {
-  every at in 1..walk.size {
-    walk[at - 1] < blanks.size and blanks[walk[at - 1]].pieces().has(:blank(walk[at]))
-  }
-}
-
-pub spec fn is_way_in(walk: [Size], pieces: [Piece], blanks: [Blank]) -> Bool {
-  walk.size > 0 and pieces.has(:blank(walk[0])) and is_nesting(walk, blanks)
-}
-
-// Says whether the blank has its place in the body, or some levels of defaults down from there.
-pub spec fn Template.reaches(self, index: Int) -> Bool {
-  any walk: List<Size> {
-    (is_way_in(walk, @before, @blanks) or is_way_in(walk, @after, @blanks))
-      and walk[walk.size - 1] == index
-  }
-}
-
-pub spec fn Template.reaches_all(self) -> Bool {
-  every index in 0..@blanks.size { @reaches(index) }
 }
