@@ -78,6 +78,8 @@ Problem is Shown {
 pub type Snippet { internal readonly template: Template }
   // Each of its blanks has a place in the text, and nothing else is written as a stop.
   claim @template.reaches_all() and @template.is_in_range()
+  // A name in a link can only mean one blank.
+  claim template.have_distinct_names(@template.blanks)
 
 pub fn Snippet.new(parts: [Part]) -> Snippet fails Problem {
   // No default contains its own mirror, however many blanks and links lie between.

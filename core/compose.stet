@@ -1,11 +1,14 @@
 // Turns an author's parts into a template.
 
+part proofs/compose
+
 import ../snippets { Link, Part, Problem }
 import ./cycles
 import ./lines { Line }
 import ./numbering
 import ./orphans
-import ./template { Blank, Content, Piece, Template }
+import ./outline { Mark, Outline, Role, Row, Slot, plain_row }
+import ./template { Blank, Content, Piece, Template, have_distinct_names, stops_in }
 
 type Draft {
   // The blanks that have been met so far, in visiting order.
@@ -35,8 +38,10 @@ pub fn compose(parts: [Part]) -> Template fails Problem {
     cycles.has_no_cycle(result.blanks) and result.is_in_range() and result.reaches_all()
   }
 
+  claim if succeeds { have_distinct_names(result.blanks) }
+
   var draft = Draft {}, body = Run { is_default: false }
-  for part in parts { draft.add(part, edit body) }
+  draft.add_all(parts, edit body)
 
   var template = body.into_template(take draft.blanks)
   resolve_mirrors(edit template, draft.stand_ins, draft.names)
@@ -67,7 +72,24 @@ fn resolve_mirrors(edit template: Template, stand_ins: Map<Size, Text>, names: M
   })
 }
 
+fn Draft.add_all(edit self, parts: [Part], edit run: Run) fails Problem {
+  proved require @is_valid() and run.is_valid()
+  spec first = old @blanks.size
+  spec asked = outline.of_parts(parts, parts.size, first)
+  claim if succeeds { has_added(self, run, old self, old run, asked) }
+
+  for at, part in parts {
+    invariant has_added(self, run, old self, old run, outline.of_parts(parts, at, first))
+
+    @add(part, edit run)
+  }
+}
+
 fn Draft.add(edit self, part: Part, edit run: Run) fails Problem {
+  proved require @is_valid() and run.is_valid()
+  spec asked = outline.of_part(part, old @blanks.size)
+  claim if succeeds { has_added(self, run, old self, old run, asked) }
+
   // allow(may-not-terminate): It goes only as deep as the author's own parts are nested.
   match part {
     :text(text) => run.add_text(text)
@@ -86,15 +108,24 @@ fn Draft.add(edit self, part: Part, edit run: Run) fails Problem {
 }
 
 fn Draft.add_blank(edit self, name: Str, parts: [Part], edit run: Run) fails Problem {
+  proved require @is_valid() and run.is_valid()
+  spec first = old @blanks.size
+  spec asked = outline.around(name, outline.of_parts(parts, parts.size, first + 1), first)
+  claim if succeeds { has_added(self, run, old self, old run, asked) }
+
   // A blank is visited before those in its default, so it takes its place in the list first.
   index = @declare(name, :default([]))
   var default = Run { is_default: true, line: run.line.relative() }
-  for part in parts { @add(part, edit default) }
+  @add_all(parts, edit default)
   @blanks[index].content = :default(default.pieces)
   @place(index, edit run)
 }
 
 fn Draft.add_choice(edit self, name: Str, options: [Text], edit run: Run) fails Problem {
+  proved require @is_valid() and run.is_valid()
+  spec asked = outline.single(:named(name), old @blanks.size, :unmarked)
+  claim if succeeds { has_added(self, run, old self, old run, asked) }
+
   // Snippet text has no way to write either of these. An editor would insert the raw syntax.
   if options.is_empty() { fail :no_options(name) }
   if options.any(option => option.is_empty()) { fail :empty_option(name) }
@@ -105,31 +136,72 @@ fn Draft.add_choice(edit self, name: Str, options: [Text], edit run: Run) fails 
 // Puts the newest blank on the run's line. It's indented here and only here, along with the later
 // ones that are in its default, so its mirrors have the same text on any other line.
 fn Draft.place(edit self, index: Size, edit run: Run) {
+  proved require @is_valid() and run.is_valid()
+  claim @has_gained(old self, []) and run.has_gained(old run, plain_row([index]))
+
   if not run.line.indent.is_empty() {
     for edit blank in @blanks[index..] {
       blank.edit_texts(text => lines.indent(edit text, run.line.indent))
     }
   }
 
+  prove every at, blank in @blanks {
+    stops_in(blank.pieces()) == stops_in((old @blanks)[at].pieces())
+  } by {
+    template.stops_are_equal(blank.pieces(), (old @blanks)[at].pieces())
+  }
+
   run.add(:blank(index))
 }
 
 fn Draft.insert(edit self, take inner: Template, links: [Link], edit run: Run) fails Problem {
-  first = @blanks.size
+  proved require @is_valid() and run.is_valid()
+  proved require inner.is_in_range() and have_distinct_names(inner.blanks)
+  spec asked = outline.of_inserted(old inner, links, old @blanks.size)
+  claim if succeeds { has_added(self, run, old self, old run, asked) }
+
+  move_to(edit inner, @blanks.size, run.line.indent)
+  @add_linked(inner.blanks, links)
+  run.add_pieces(inner.before)
+  if inner.is_cursor_marked { run.add_inserted_cursor(@add_unnamed()) }
+  run.add_pieces(inner.after)
+}
+
+// Gives an inserted snippet the indexes and the indentation that it has in the outer one.
+fn move_to(edit inner: Template, first: Size, indent: Str) {
+  proved require inner.is_in_range() and first <= Size.max_items()
+  claim is_moved(inner, old inner, first)
+
   inner.replace_stops(piece => piece.renumbered(index => first + index))
-  inner.edit_texts(text => lines.indent(edit text, run.line.indent))
+  inner.edit_texts(text => lines.indent(edit text, indent))
+  proof stops_move(inner.before, old inner.before, first)
+  proof stops_move(inner.after, old inner.after, first)
+  prove every at, blank in inner.blanks {
+    stops_in(blank.pieces()) == outline.moved(stops_in((old inner.blanks)[at].pieces()), first)
+  } by {
+    stops_move(blank.pieces(), (old inner.blanks)[at].pieces(), first)
+  }
+}
+
+// Takes in an inserted snippet's blanks. They lose their names, so only a link can reach them.
+fn Draft.add_linked(edit self, blanks: [Blank], links: [Link]) fails Problem {
+  proved require @is_valid() and have_distinct_names(blanks)
+  claim if succeeds { @has_gained(old self, linked_slots(blanks, links)) }
 
   var inner_names = Map<Text, Size>()
-  for blank in inner.blanks {
+  for at, blank in blanks {
+    invariant @has_gained(old self, linked_slots(blanks[..at], []))
+    invariant lists_names(inner_names, blanks[..at], old @blanks.size)
+
     if blank.name is some(name) { inner_names[name] = @blanks.size }
     @blanks.push(Blank { name: none, content: blank.content })
   }
 
-  for link in links { @link(link, inner_names) }
+  for at, link in links {
+    invariant @has_gained(old self, linked_slots(blanks, links[..at]))
 
-  for piece in inner.before { run.add(piece) }
-  if inner.is_cursor_marked { run.add_inserted_cursor(@add_unnamed()) }
-  for piece in inner.after { run.add(piece) }
+    @link(link, inner_names)
+  }
 }
 
 fn Draft.link(edit self, link: Link, inner_names: Map<Text, Size>) fails Problem {
@@ -146,6 +218,11 @@ fn Draft.find_unlinked(self, name: Str, inner_names: Map<Text, Size>) -> Size fa
 }
 
 fn Draft.declare(edit self, name: Str, take content: Content) -> Size fails Problem {
+  proved require @is_valid() and content is (:default([]) | :choice(_))
+  claim if succeeds {
+    result == old @blanks.size and @has_gained(old self, [Slot { role: :named(name), inside: [] }])
+  }
+
   index = @blanks.size
   @blanks.push(Blank { name: none, content })
   @name_blank(index, name)
@@ -167,13 +244,30 @@ fn Draft.add_unnamed(edit self) -> Size {
 
 // Adds an author's text, which may begin with the second half of a CR LF.
 fn Run.add_text(edit self, text: Str) {
+  proved require @is_valid()
+  claim @has_gained(old self, plain_row([]))
+
   if text.is_empty() { return }
   @add(:text(lines.with_line_feeds(if @is_after_cr { text.trim_prefix("\n") } else { text })))
   @is_after_cr = text.ends_with("\r")
 }
 
+fn Run.add_pieces(edit self, pieces: [Piece]) {
+  proved require @is_valid()
+  claim @has_gained(old self, plain_row(stops_in(pieces)))
+
+  for at, piece in pieces {
+    invariant @has_gained(old self, plain_row(stops_in(pieces[..at])))
+
+    @add(piece)
+  }
+}
+
 // Texts that touch are joined, so it makes no difference how the author divided them.
 fn Run.add(edit self, take piece: Piece) {
+  proved require @is_valid()
+  claim @has_gained(old self, plain_row(stops_in([old piece])))
+
   @is_after_cr = false
   if piece is :text(text) {
     if text.is_empty() { return }
@@ -187,16 +281,24 @@ fn Run.add(edit self, take piece: Piece) {
 }
 
 fn Run.add_own_cursor(edit self, index: Size) fails Problem {
+  proved require @is_valid()
+  claim if succeeds {
+    @has_gained(old self, Row { stops: [index], cursor: :own(0) })
+  }
+
   // Typing over the default would delete the cursor's place, and a mirror would repeat it.
   if @is_default { fail :cursor_in_default }
   if @cursor is :own(_) { fail :second_cursor }
-  @cursor = :own(@pieces.size)
   @add(:blank(index))
+  @cursor = :own(@pieces.size - 1)
 }
 
 fn Run.add_inserted_cursor(edit self, index: Size) {
-  if @cursor is not :own(_) { @cursor = :inserted(@pieces.size) }
+  proved require @is_valid()
+  claim @has_gained(old self, Row { stops: [index], cursor: :inserted(0) })
+
   @add(:blank(index))
+  if @cursor is not :own(_) { @cursor = :inserted(@pieces.size - 1) }
 }
 
 fn Run.into_template(take self, take blanks: List<Blank>) -> Template {

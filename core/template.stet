@@ -70,6 +70,8 @@ fn replace_stops_in(edit pieces: [Piece], change: fn(Piece) -> Piece) {
 
 // Calls `change` on each literal text of the default, or on each option.
 pub fn Blank.edit_texts(edit self, change: fn(edit Text)) {
+  claim @name == old @name and have_same_stops(@pieces(), (old self).pieces())
+
   match edit @content {
     :default(pieces) => edit_texts_in(edit pieces, change)
     :choice(options) => for edit option in options { change(edit option) }

@@ -88,3 +88,32 @@ pub spec fn are_replaced(new: [Piece], was: [Piece], change: fn(Piece) -> Piece)
     if piece is :text(_) { new[at] == piece } else { new[at] == change(piece) }
   }
 }
+
+// Returns the blanks that these pieces show, from left to right.
+pub spec fn stops_in(pieces: [Piece]) -> [Int] {
+  last = pieces.last() else return []
+  before = stops_in(pieces[..pieces.size - 1])
+  match last {
+    :text(_) => before
+    :blank(index) | :mirror(index) => before + [Int(index)]
+  }
+}
+
+pub proof fn stops_are_equal(pieces: [Piece], others: [Piece]) {
+  require show_same(pieces, others)
+  claim stops_in(pieces) == stops_in(others)
+
+  if pieces.size > 0 {
+    stops_are_equal(pieces[..pieces.size - 1], others[..others.size - 1])
+  }
+}
+
+pub proof fn stops_join(left: [Piece], right: [Piece]) {
+  claim stops_in(left + right) == stops_in(left) + stops_in(right)
+}
+
+pub spec fn have_distinct_names(blanks: [Blank]) -> Bool {
+  every later, blank in blanks {
+    every earlier in 0..later { blank.name is none or blank.name != blanks[earlier].name }
+  }
+}
