@@ -71,8 +71,9 @@ A snippet, default or option of several lines is indented like the line that it'
 - Snippet text is well formed, has exactly one final cursor, and has stops 1, 2, 3 and so on with no
   gap, under any layout.
 - Plain text's stops are numbered 1, 2, 3 and so on.
-- The new numbers that close a gap skip none, keep the order, and never give two blanks the same
-  one. Finding the gaps and applying those numbers is only tested.
+- Two places share a stop just if a mirror or a link asked for that. So blanks of different snippets
+  are never linked by having the same name, or by coming from the same snippet.
+- Blanks are visited, and the final cursor is chosen, as described above.
 - By the protocol's rules for backslashes, an escaped text or option reads back as it was written,
   and doesn't change what follows it. The stops that are written around it are only tested.
 

@@ -7,6 +7,7 @@ import ./core/cycles
 import ./core/dollar
 import ./core/grammar
 import ./core/layout as layouts
+import ./core/outline
 import ./core/plain
 import ./core/template { Template }
 
@@ -84,6 +85,9 @@ pub type Snippet { internal readonly template: Template }
 pub fn Snippet.new(parts: [Part]) -> Snippet fails Problem {
   // No default contains its own mirror, however many blanks and links lie between.
   claim if succeeds { cycles.has_no_cycle(result.template.blanks) }
+
+  // Two places share a stop only if a mirror or a link asked for that, and then they always do.
+  claim if succeeds { outline.is_followed_by(outline.of(parts), result.template) }
 
   Snippet { template: compose.compose(parts) }
 }

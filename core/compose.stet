@@ -39,14 +39,12 @@ pub fn compose(parts: [Part]) -> Template fails Problem {
   }
 
   claim if succeeds { have_distinct_names(result.blanks) }
+  claim if succeeds { outline.is_followed_by(outline.of(parts), result) }
 
   var draft = Draft {}, body = Run { is_default: false }
   draft.add_all(parts, edit body)
 
-  var template = body.into_template(take draft.blanks)
-  resolve_mirrors(edit template, draft.stand_ins, draft.names)
-  _ = numbering.close_gaps(edit template)
-  orphans.rehome(edit template)
+  (template, _) = draft.finish(body, proof_only(outline.of(parts)))
   if cycles.find(template.blanks) is some(cycle) {
     // Inserted snippets have no cycles, so it took a name in this one to close this.
     names = cycle.filter_map(index => copy template.blanks[index].name)
@@ -57,8 +55,36 @@ pub fn compose(parts: [Part]) -> Template fails Problem {
   template
 }
 
+// Returns the template, and the index that each of its blanks had in the draft.
+fn Draft.finish(
+  take self,
+  take body: Run,
+  asked: ProofOnly<Outline>,
+) -> (Template, ProofOnly<List<Size>>) fails Problem {
+  proved require @holds(asked.slots) and body.is_valid() and body.row() == asked.row
+  claim if succeeds {
+    numbering.is_rising(result.1) and outline.is_traced_by(asked, result.0, result.1)
+  }
+
+  claim if succeeds {
+    result.0.is_in_range() and have_distinct_names(result.0.blanks) and result.0.places_all()
+  }
+
+  spec draft = self
+  var template = body.into_template(take @blanks)
+  spec drafted = template
+  resolve_mirrors(edit template, @stand_ins, @names)
+  spec resolved = template
+  origins = numbering.close_gaps(edit template)
+  orphans.rehome(edit template)
+  proof outline_is_traced(template, resolved, drafted, draft, asked, origins)
+  (template, origins)
+}
+
 fn resolve_mirrors(edit template: Template, stand_ins: Map<Size, Text>, names: Map<Text, Size>)
     fails Problem {
+  claim if succeeds { is_resolved(template, old template, stand_ins, names) }
+
   for _, name in stand_ins {
     if not names.has(name) { fail :unknown_name(name) }
   }
@@ -302,9 +328,14 @@ fn Run.add_inserted_cursor(edit self, index: Size) {
 }
 
 fn Run.into_template(take self, take blanks: List<Blank>) -> Template {
+  proved require @is_valid()
+  claim (stops_in(result.before), stops_in(result.after)) == outline.around_cursor((old self).row())
+  claim result.blanks == old blanks and result.is_cursor_marked == (old @cursor is not :unmarked)
+
   match @cursor {
     :unmarked => Template { before: @pieces, after: [], is_cursor_marked: false, blanks }
     :inserted(at) | :own(at) => {
+      proof template.stops_join(@pieces[..at + 1], @pieces[at + 1..])
       Template { before: @pieces[..at], after: @pieces[at + 1..], is_cursor_marked: true, blanks }
     }
   }

@@ -65,7 +65,7 @@ pub spec fn are_renumbered(new: [Piece], was: [Piece], origins: [Size]) -> Bool 
     if piece.index() is some(index) {
       index < origins.size and was[at].index() == origins[index]
     } else {
-      was[at] == piece
+      was[at] is :text(_)
     }
   }
 }

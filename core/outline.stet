@@ -4,6 +4,7 @@
 // each blank of an inserted snippet, every time that it's inserted.
 
 import ../snippets { Link, Part }
+import ./numbering
 import ./template { Template, stops_in }
 
 pub spec type Role = named(Text) | repeats(Text) | private
@@ -16,6 +17,55 @@ pub spec data Row { stops: List<Int>, cursor: Mark }
 pub spec type Mark = unmarked | inserted(Int) | own(Int)
 
 pub spec data Outline { slots: List<Slot>, row: Row }
+
+pub spec fn of(parts: [Part]) -> Outline { of_parts(parts, parts.size, 0) }
+
+// Says whether the template has the stops that the outline asks for, and no others. Each of its
+// blanks comes from a different slot, in the slots' order, so two places share a stop just if their
+// slots have the same source.
+pub spec fn is_followed_by(asked: Outline, made: Template) -> Bool {
+  any origins: List<Size> {
+    numbering.is_rising(origins) and is_traced_by(asked, made, origins)
+  }
+}
+
+// `origins` has the slot that each of the template's blanks came from.
+pub spec fn is_traced_by(asked: Outline, made: Template, origins: [Size]) -> Bool {
+  (before, after) = around_cursor(asked.row)
+  origins.size == made.blanks.size
+    and made.is_cursor_marked == (asked.row.cursor is not :unmarked)
+    and stand_for(stops_in(made.before), before, asked.slots, origins)
+    and stand_for(stops_in(made.after), after, asked.slots, origins)
+    and every at, blank in made.blanks {
+      asked.slots.get(origins[at]) is some(slot)
+        and blank.name == name_of(slot.role)
+        and stand_for(stops_in(blank.pieces()), slot.inside, asked.slots, origins)
+    }
+}
+
+pub spec fn stand_for(stops: [Int], asked: [Int], slots: [Slot], origins: [Size]) -> Bool {
+  stops.size == asked.size and every at, stop in stops {
+    origins.get(stop) is some(origin) and origin == source(asked[at], slots)
+  }
+}
+
+// Returns the slot whose text this one shows. That's itself, unless it was asked to repeat another.
+pub spec fn source(index: Int, slots: [Slot]) -> Int {
+  slot = slots.get(index) else return index
+  :repeats(name) = slot.role else return index
+  slots.find_where(other => other.role == :named(name)) else -1
+}
+
+pub spec fn name_of(role: Role) -> Text? {
+  if role is :named(name) { name } else { none }
+}
+
+pub spec fn around_cursor(row: Row) -> (List<Int>, List<Int>) {
+  match row.cursor {
+    :inserted(at) | :own(at) if 0 <= at < row.stops.size => (row.stops[..at], row.stops[at + 1..])
+    else => (row.stops, [])
+  }
+}
 
 // Outlines the first `count` parts. Their slots are numbered from `first`.
 pub spec fn of_parts(parts: [Part], count: Int, first: Int) -> Outline {

@@ -9,8 +9,7 @@ spec fn have_places(pieces: [Piece], has_place: [Bool]) -> Bool {
 }
 
 pub proof fn all_are_reached(whole: Template) {
-  require cycles.has_no_cycle(whole.blanks)
-  require every index in 0..whole.blanks.size { whole.has_piece(:blank(index)) }
+  require cycles.has_no_cycle(whole.blanks), whole.places_all()
   claim whole.reaches_all()
 
   prove every index in 0..whole.blanks.size { whole.reaches(index) } by {
@@ -20,8 +19,7 @@ pub proof fn all_are_reached(whole: Template) {
 
 // With no cycle, going from a blank to the one whose default holds it has to end at the body.
 proof fn climbs_to_body(walk: [Size], whole: Template) {
-  require cycles.has_no_cycle(whole.blanks)
-  require every index in 0..whole.blanks.size { whole.has_piece(:blank(index)) }
+  require cycles.has_no_cycle(whole.blanks), whole.places_all()
   require walk.size > 0 and template.is_nesting(walk, whole.blanks)
   require walk.all_distinct(index => Int(index))
     and every index in walk { index < whole.blanks.size }

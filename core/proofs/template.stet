@@ -47,6 +47,10 @@ pub spec fn Template.has_piece(self, piece: Piece) -> Bool {
   @before.has(piece) or @after.has(piece) or any blank in @blanks { blank.pieces().has(piece) }
 }
 
+pub spec fn Template.places_all(self) -> Bool {
+  every index in 0..@blanks.size { @has_piece(:blank(index)) }
+}
+
 pub spec fn Template.shows(self, index: Size) -> Bool {
   @has_piece(:blank(index)) or @has_piece(:mirror(index))
 }
