@@ -9,6 +9,7 @@ import ./core/grammar
 import ./core/layout as layouts
 import ./core/outline
 import ./core/plain
+import ./core/refusals
 import ./core/template { Template }
 
 pub type Layout = layouts.Layout
@@ -88,6 +89,9 @@ pub fn Snippet.new(parts: [Part]) -> Snippet fails Problem {
 
   // Two places share a stop only if a mirror or a link asked for that, and then they always do.
   claim if succeeds { outline.is_followed_by(outline.of(parts), result.template) }
+
+  // Parts are refused only for a problem that they really have.
+  claim if fails Problem(problem) { refusals.has_problem(parts, problem) }
 
   Snippet { template: compose.compose(parts) }
 }

@@ -8,6 +8,7 @@ import ./lines { Line }
 import ./numbering
 import ./orphans
 import ./outline { Mark, Outline, Role, Row, Slot, plain_row }
+import ./refusals { cursor_count, times_named }
 import ./template { Blank, Content, Piece, Template, have_distinct_names, stops_in }
 
 type Draft {
@@ -40,12 +41,15 @@ pub fn compose(parts: [Part]) -> Template fails Problem {
 
   claim if succeeds { have_distinct_names(result.blanks) }
   claim if succeeds { outline.is_followed_by(outline.of(parts), result) }
+  claim if fails Problem(problem) { refusals.has_problem(parts, problem) }
 
   var draft = Draft {}, body = Run { is_default: false }
   draft.add_all(parts, edit body)
 
-  (template, _) = draft.finish(body, proof_only(outline.of(parts)))
+  (template, origins) = draft.finish(body, proof_only(outline.of(parts)))
   if cycles.find(template.blanks) is some(cycle) {
+    proof circle_is_real(cycle, template, outline.of(parts), origins)
+
     // Inserted snippets have no cycles, so it took a name in this one to close this.
     names = cycle.filter_map(index => copy template.blanks[index].name)
     fail :contains_own_mirror(names.first() else panic("a cycle has a named blank"))
@@ -64,6 +68,10 @@ fn Draft.finish(
   proved require @holds(asked.slots) and body.is_valid() and body.row() == asked.row
   claim if succeeds {
     numbering.is_rising(result.1) and outline.is_traced_by(asked, result.0, result.1)
+  }
+
+  claim if fails Problem(problem) {
+    problem is :unknown_name(name) and refusals.is_unknown(asked.slots, name)
   }
 
   claim if succeeds {
@@ -103,10 +111,12 @@ fn Draft.add_all(edit self, parts: [Part], edit run: Run) fails Problem {
   spec first = old @blanks.size
   spec asked = outline.of_parts(parts, parts.size, first)
   claim if succeeds { has_added(self, run, old self, old run, asked) }
+  claim if fails Problem(problem) { is_cause(problem, parts, asked.slots, old self, old run) }
 
   for at, part in parts {
     invariant has_added(self, run, old self, old run, outline.of_parts(parts, at, first))
 
+    proof cause_is_kept(parts, at, self, run, old self, old run)
     @add(part, edit run)
   }
 }
@@ -115,6 +125,7 @@ fn Draft.add(edit self, part: Part, edit run: Run) fails Problem {
   proved require @is_valid() and run.is_valid()
   spec asked = outline.of_part(part, old @blanks.size)
   claim if succeeds { has_added(self, run, old self, old run, asked) }
+  claim if fails Problem(problem) { is_cause(problem, [part], asked.slots, old self, old run) }
 
   // allow(may-not-terminate): It goes only as deep as the author's own parts are nested.
   match part {
@@ -138,6 +149,9 @@ fn Draft.add_blank(edit self, name: Str, parts: [Part], edit run: Run) fails Pro
   spec first = old @blanks.size
   spec asked = outline.around(name, outline.of_parts(parts, parts.size, first + 1), first)
   claim if succeeds { has_added(self, run, old self, old run, asked) }
+  claim if fails Problem(problem) {
+    is_cause(problem, parts, asked.slots, old self, Run { is_default: true })
+  }
 
   // A blank is visited before those in its default, so it takes its place in the list first.
   index = @declare(name, :default([]))
@@ -185,6 +199,9 @@ fn Draft.insert(edit self, take inner: Template, links: [Link], edit run: Run) f
   proved require inner.is_in_range() and have_distinct_names(inner.blanks)
   spec asked = outline.of_inserted(old inner, links, old @blanks.size)
   claim if succeeds { has_added(self, run, old self, old run, asked) }
+  claim if fails Problem(problem) {
+    is_link_cause(problem, links, old inner.blanks, asked.slots, old self)
+  }
 
   move_to(edit inner, @blanks.size, run.line.indent)
   @add_linked(inner.blanks, links)
@@ -213,6 +230,9 @@ fn move_to(edit inner: Template, first: Size, indent: Str) {
 fn Draft.add_linked(edit self, blanks: [Blank], links: [Link]) fails Problem {
   proved require @is_valid() and have_distinct_names(blanks)
   claim if succeeds { @has_gained(old self, linked_slots(blanks, links)) }
+  claim if fails Problem(problem) {
+    is_link_cause(problem, links, blanks, linked_slots(blanks, links), old self)
+  }
 
   var inner_names = Map<Text, Size>()
   for at, blank in blanks {
@@ -226,6 +246,7 @@ fn Draft.add_linked(edit self, blanks: [Blank], links: [Link]) fails Problem {
   for at, link in links {
     invariant @has_gained(old self, linked_slots(blanks, links[..at]))
 
+    proof roles_so_far(links, at)
     @link(link, inner_names)
   }
 }

@@ -10,7 +10,7 @@ type Mark = unseen | open | clear
 type Search { marks: List<Mark>, path: List<Size> = [] }
 
 // Says whether the default of `outer` has the blank `inner` in it, or a mirror of that.
-spec fn shows(blanks: [Blank], outer: Size, inner: Size) -> Bool {
+pub spec fn shows(blanks: [Blank], outer: Size, inner: Size) -> Bool {
   outer < blanks.size
     and blanks[outer].content is :default(pieces)
     and any piece in pieces { piece == :blank(inner) or piece == :mirror(inner) }

@@ -116,10 +116,13 @@ pub spec fn of_inserted(inner: Template, links: [Link], first: Int) -> Outline {
 // An inserted blank is private, whatever it's called, unless a link names it.
 pub spec fn role_under(links: [Link], name: Text?) -> Role {
   last = links.last() else return :private
+  earlier = role_under(links[..links.size - 1], name)
+  if earlier is not :private { return earlier }
+
   match last {
     :mirror(inner, outer) if name == inner => :repeats(outer)
     :expose(inner, outer) if name == inner => :named(outer)
-    else => role_under(links[..links.size - 1], name)
+    else => :private
   }
 }
 

@@ -112,6 +112,12 @@ pub proof fn stops_are_equal(pieces: [Piece], others: [Piece]) {
   }
 }
 
+pub proof fn stops_are_listed(pieces: [Piece]) {
+  claim every piece in pieces {
+    if piece.index() is some(index) { stops_in(pieces).has(index) }
+  }
+}
+
 pub proof fn stops_join(left: [Piece], right: [Piece]) {
   claim stops_in(left + right) == stops_in(left) + stops_in(right)
 }
