@@ -67,6 +67,7 @@ A snippet, default or option of several lines is indented like the line that it'
 - In a snippet that's accepted, no default contains its own mirror, even by way of other blanks or
   links. The search for such a circle reports only real ones.
 - Parts are refused only for a problem that they really have, and the name in it is one at fault.
+  Parts with any of the problems above are refused.
 - In plain text, every range that's listed as a mirror holds the same text as its blank's range, in
   each of the three units and under any layout. That every mirror is listed is only tested.
 - Snippet text is well formed, has exactly one final cursor, and has stops 1, 2, 3 and so on with no

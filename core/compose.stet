@@ -41,10 +41,12 @@ pub fn compose(parts: [Part]) -> Template fails Problem {
 
   claim if succeeds { have_distinct_names(result.blanks) }
   claim if succeeds { outline.is_followed_by(outline.of(parts), result) }
+  claim if succeeds { refusals.are_acceptable(parts) }
   claim if fails Problem(problem) { refusals.has_problem(parts, problem) }
 
   var draft = Draft {}, body = Run { is_default: false }
   draft.add_all(parts, edit body)
+  proof names_are_single(draft, outline.of(parts).slots)
 
   (template, origins) = draft.finish(body, proof_only(outline.of(parts)))
   if cycles.find(template.blanks) is some(cycle) {
@@ -68,6 +70,10 @@ fn Draft.finish(
   proved require @holds(asked.slots) and body.is_valid() and body.row() == asked.row
   claim if succeeds {
     numbering.is_rising(result.1) and outline.is_traced_by(asked, result.0, result.1)
+  }
+
+  claim if succeeds {
+    every name: Text { not refusals.is_unknown(asked.slots, name) }
   }
 
   claim if fails Problem(problem) {
@@ -111,10 +117,12 @@ fn Draft.add_all(edit self, parts: [Part], edit run: Run) fails Problem {
   spec first = old @blanks.size
   spec asked = outline.of_parts(parts, parts.size, first)
   claim if succeeds { has_added(self, run, old self, old run, asked) }
+  claim if succeeds { are_flawless(parts, old run) }
   claim if fails Problem(problem) { is_cause(problem, parts, asked.slots, old self, old run) }
 
   for at, part in parts {
     invariant has_added(self, run, old self, old run, outline.of_parts(parts, at, first))
+    invariant are_flawless(parts[..at], old run)
 
     proof cause_is_kept(parts, at, self, run, old self, old run)
     @add(part, edit run)
@@ -125,6 +133,7 @@ fn Draft.add(edit self, part: Part, edit run: Run) fails Problem {
   proved require @is_valid() and run.is_valid()
   spec asked = outline.of_part(part, old @blanks.size)
   claim if succeeds { has_added(self, run, old self, old run, asked) }
+  claim if succeeds { are_flawless([part], old run) }
   claim if fails Problem(problem) { is_cause(problem, [part], asked.slots, old self, old run) }
 
   // allow(may-not-terminate): It goes only as deep as the author's own parts are nested.
@@ -149,6 +158,7 @@ fn Draft.add_blank(edit self, name: Str, parts: [Part], edit run: Run) fails Pro
   spec first = old @blanks.size
   spec asked = outline.around(name, outline.of_parts(parts, parts.size, first + 1), first)
   claim if succeeds { has_added(self, run, old self, old run, asked) }
+  claim if succeeds { are_flawless(parts, Run { is_default: true }) }
   claim if fails Problem(problem) {
     is_cause(problem, parts, asked.slots, old self, Run { is_default: true })
   }
@@ -199,6 +209,7 @@ fn Draft.insert(edit self, take inner: Template, links: [Link], edit run: Run) f
   proved require inner.is_in_range() and have_distinct_names(inner.blanks)
   spec asked = outline.of_inserted(old inner, links, old @blanks.size)
   claim if succeeds { has_added(self, run, old self, old run, asked) }
+  claim if succeeds { are_good(links, old inner.blanks) }
   claim if fails Problem(problem) {
     is_link_cause(problem, links, old inner.blanks, asked.slots, old self)
   }
@@ -230,6 +241,7 @@ fn move_to(edit inner: Template, first: Size, indent: Str) {
 fn Draft.add_linked(edit self, blanks: [Blank], links: [Link]) fails Problem {
   proved require @is_valid() and have_distinct_names(blanks)
   claim if succeeds { @has_gained(old self, linked_slots(blanks, links)) }
+  claim if succeeds { are_good(links, blanks) }
   claim if fails Problem(problem) {
     is_link_cause(problem, links, blanks, linked_slots(blanks, links), old self)
   }
@@ -245,6 +257,7 @@ fn Draft.add_linked(edit self, blanks: [Blank], links: [Link]) fails Problem {
 
   for at, link in links {
     invariant @has_gained(old self, linked_slots(blanks, links[..at]))
+    invariant are_good(links[..at], blanks)
 
     proof roles_so_far(links, at)
     @link(link, inner_names)

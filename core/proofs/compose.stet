@@ -226,6 +226,21 @@ spec fn is_link_cause(
   }
 }
 
+spec fn are_flawless(parts: [Part], run: Run) -> Bool {
+  Int(run.cursor is :own(_)) + cursor_count(parts) <= 1 and every problem: Problem {
+    every part in parts { not refusals.has_flaw(part, problem, run.is_default) }
+  }
+}
+
+spec fn are_good(links: [Link], blanks: [Blank]) -> Bool {
+  every problem: Problem { not refusals.has_bad_link(links, blanks, problem) }
+}
+
+proof fn names_are_single(draft: Draft, slots: [Slot]) {
+  require draft.holds(slots)
+  claim every name: Text { times_named(slots, name) == Int(draft.names.has(name)) }
+}
+
 proof fn name_has_slot(name: Text, draft: Draft, was: Draft, slots: [Slot]) {
   require was.is_valid(), draft.has_gained(was, slots)
   claim draft.names.has(name) == (was.names.has(name) or times_named(slots, name) > 0)
