@@ -72,7 +72,7 @@ A snippet, default or option of several lines is indented like the line that it'
   each of the three units and under any layout. That every mirror is listed is only tested.
 - Snippet text is well formed, has exactly one final cursor, and has stops 1, 2, 3 and so on with no
   gap, under any layout.
-- Plain text's stops are numbered 1, 2, 3 and so on.
+- Plain text's stops have those same numbers, and its ranges and cursor lie within the text.
 - Two places share a stop just if a mirror or a link asked for that. So blanks of different snippets
   are never linked by having the same name, or by coming from the same snippet.
 - Blanks are visited, and the final cursor is chosen, as described above.

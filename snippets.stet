@@ -109,7 +109,11 @@ pub fn Snippet.to_snippet_text(self, layout: Layout = Layout {}) -> Text {
 // no snippet support. The unit has no default, since a wrong one only shows up in text outside
 // ASCII.
 pub fn Snippet.to_plain(self, unit: Unit, layout: Layout = Layout {}) -> Plain {
-  claim plain.is_numbered_from_one(result)
+  // It has the same stop numbers as snippet text.
+  claim plain.is_numbered_from_one(result) and result.stops.size == @template.blanks.size
+
+  // An editor that counts in this unit is never sent outside the text, and finds its mirrors equal.
+  claim plain.stays_in_text(result, unit)
   claim plain.mirrors_match(result, unit)
 
   plain.write(layouts.apply(layout, @template), unit)

@@ -52,13 +52,19 @@ pub spec fn is_numbered_from_one(plain: Plain) -> Bool {
   every at, stop in plain.stops { stop.number == at + 1 }
 }
 
+pub spec fn stays_in_text(plain: Plain, unit: Unit) -> Bool {
+  size = encoded(plain.text, unit).size
+  plain.cursor <= size and every stop in plain.stops { stop.range.start <= stop.range.end <= size }
+}
+
 // Where one blank has been written so far.
 type Places { own: Range? = none, mirrors: List<Range> = [] }
 
 type Writer { unit: Unit, text: Text = "", position: Size = 0, places: List<Places> }
 
 pub fn write(template: Template, unit: Unit) -> Plain {
-  claim is_numbered_from_one(result)
+  claim is_numbered_from_one(result) and result.stops.size == template.blanks.size
+  claim stays_in_text(result, unit)
   claim mirrors_match(result, unit)
 
   var writer = Writer { unit, places: List.filled(template.blanks.size, Places {}) }
