@@ -238,26 +238,27 @@ fn move_to(edit inner: Template, first: Size, indent: Str) {
 }
 
 // Takes in an inserted snippet's blanks. They lose their names, so only a link can reach them.
-fn Draft.add_linked(edit self, blanks: [Blank], links: [Link]) fails Problem {
+fn Draft.add_linked(edit self, take blanks: List<Blank>, links: [Link]) fails Problem {
   proved require @is_valid() and have_distinct_names(blanks)
-  claim if succeeds { @has_gained(old self, linked_slots(blanks, links)) }
-  claim if succeeds { are_good(links, blanks) }
+  spec given = old blanks
+  claim if succeeds { @has_gained(old self, linked_slots(given, links)) }
+  claim if succeeds { are_good(links, given) }
   claim if fails Problem(problem) {
-    is_link_cause(problem, links, blanks, linked_slots(blanks, links), old self)
+    is_link_cause(problem, links, given, linked_slots(given, links), old self)
   }
 
   var inner_names = Map<Text, Size>()
-  for at, blank in blanks {
-    invariant @has_gained(old self, linked_slots(blanks[..at], []))
-    invariant lists_names(inner_names, blanks[..at], old @blanks.size)
+  for at, blank in take blanks {
+    invariant @has_gained(old self, linked_slots(given[..at], []))
+    invariant lists_names(inner_names, given[..at], old @blanks.size)
 
     if blank.name is some(name) { inner_names[name] = @blanks.size }
     @blanks.push(Blank { name: none, content: blank.content })
   }
 
   for at, link in links {
-    invariant @has_gained(old self, linked_slots(blanks, links[..at]))
-    invariant are_good(links[..at], blanks)
+    invariant @has_gained(old self, linked_slots(given, links[..at]))
+    invariant are_good(links[..at], given)
 
     proof roles_so_far(links, at)
     @link(link, inner_names)
@@ -312,12 +313,12 @@ fn Run.add_text(edit self, text: Str) {
   @is_after_cr = text.ends_with("\r")
 }
 
-fn Run.add_pieces(edit self, pieces: [Piece]) {
+fn Run.add_pieces(edit self, take pieces: List<Piece>) {
   proved require @is_valid()
-  claim @has_gained(old self, plain_row(stops_in(pieces)))
+  claim @has_gained(old self, plain_row(stops_in(old pieces)))
 
-  for at, piece in pieces {
-    invariant @has_gained(old self, plain_row(stops_in(pieces[..at])))
+  for at, piece in take pieces {
+    invariant @has_gained(old self, plain_row(stops_in((old pieces)[..at])))
 
     @add(piece)
   }
