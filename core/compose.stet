@@ -261,6 +261,7 @@ fn Draft.add_linked(edit self, take blanks: List<Blank>, links: [Link]) fails Pr
     invariant are_good(links[..at], given)
 
     proof roles_so_far(links, at)
+    proof clash_is_kept(links, at, given, self, old self)
     @link(link, inner_names)
   }
 }

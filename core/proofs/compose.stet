@@ -280,6 +280,39 @@ proof fn roles_so_far(links: [Link], at: Size) {
   }
 }
 
+// If this link exposes a blank by a name that's taken, the whole list of links has that clash.
+proof fn clash_is_kept(links: [Link], at: Size, blanks: [Blank], draft: Draft, was: Draft) {
+  require at < links.size, was.is_valid(), draft.has_gained(was, linked_slots(blanks, links[..at]))
+  claim if links[at] is :expose(inner, outer)
+      and draft.names.has(outer)
+      and outline.role_under(links[..at], inner) is :private
+      and (any blank in blanks { blank.name == inner }) {
+    is_clash(outer, linked_slots(blanks, links), was)
+  }
+
+  if links[at] is :expose(inner, outer)
+      and blanks.find_where(blank => blank.name == inner) is some(index) {
+    roles_so_far(links, at)
+    name_has_slot(outer, draft, was, linked_slots(blanks, links[..at]))
+    if outline.role_under(links[..at], inner) is :private {
+      prove outline.role_under(links[..at + 1], inner) == :named(outer)
+      one_more_is_named(
+        linked_slots(blanks, links[..at]),
+        linked_slots(blanks, links),
+        index,
+        outer,
+      )
+    }
+  }
+}
+
+proof fn one_more_is_named(before: [Slot], after: [Slot], index: Int, name: Text) {
+  require before.size == after.size, 0 <= index < before.size
+  require every at, slot in before { slot.role is :private or after[at].role == slot.role }
+  require before[index].role is :private, after[index].role == :named(name)
+  claim times_named(after, name) > times_named(before, name)
+}
+
 proof fn slots_only_grow(parts: [Part], fewer: Int, count: Int, first: Int) {
   require 0 <= fewer <= count <= parts.size
   claim outline.of_parts(parts, fewer, first).slots
