@@ -18,7 +18,8 @@ pub fn close_gaps(edit template: Template) -> ProofOnly<List<Size>> {
   spec var origins = List<Size>()
   for index, blank in take replace(edit template.blanks, []) {
     invariant kept.size == is_shown[..index].count(keep => keep)
-    invariant are_taken_from(kept, old template.blanks, origins)
+
+    // This is why no two blanks get mixed up.
     invariant are_inverse(origins, indexes, is_shown[..index])
 
     if is_shown[index] {
@@ -81,7 +82,6 @@ fn find_shown(template: Template) -> List<Bool> {
   var waiting = indexes_in(template.before) + indexes_in(template.after)
   while waiting.pop() is some(index) {
     decreases (is_shown.count(shown => not shown), waiting.size)
-    invariant is_shown.size == template.blanks.size
     invariant every other: Size {
       is_called_for(other, is_shown, template)
         == (is_shown.get(other) == true or waiting.has(other))

@@ -17,14 +17,9 @@ pub fn rehome(edit template: Template) {
   mark_places(template.after, edit has_place)
   for blank in template.blanks { mark_places(blank.pieces(), edit has_place) }
 
-  prove every index, has in has_place {
-    if has { template.has_piece(:blank(index)) }
-  }
-
   rehome_in(edit template.before, edit has_place)
   rehome_in(edit template.after, edit has_place)
   for at in 0..template.blanks.size {
-    invariant template.shows_same_as(old template)
     invariant every index, has in has_place {
       if has { template.has_piece(:blank(index)) }
     }

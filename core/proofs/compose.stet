@@ -258,25 +258,18 @@ proof fn first_link_counts(links: [Link], count: Int, name: Text?) {
   claim is_settled(links, count, name)
 }
 
-proof fn role_needs_link(links: [Link], name: Text) {
-  claim (outline.role_under(links, name) is :private) == (refusals.times_linked(links, name) == 0)
-}
-
 // The links before this one have given a role to just the blanks that they name, and for good.
 proof fn roles_so_far(links: [Link], at: Size) {
   require at < links.size
   claim every name: Text {
     (outline.role_under(links[..at], name) is :private)
       == (refusals.times_linked(links[..at], name) == 0)
-  } by {
-    role_needs_link(links[..at], name)
   }
 
   claim every name: Text? {
     is_settled(links, at, name) and is_settled(links, at + 1, name)
   } by {
     first_link_counts(links, at, name)
-    first_link_counts(links, at + 1, name)
   }
 }
 
@@ -295,7 +288,6 @@ proof fn clash_is_kept(links: [Link], at: Size, blanks: [Blank], draft: Draft, w
     roles_so_far(links, at)
     name_has_slot(outer, draft, was, linked_slots(blanks, links[..at]))
     if outline.role_under(links[..at], inner) is :private {
-      prove outline.role_under(links[..at + 1], inner) == :named(outer)
       one_more_is_named(
         linked_slots(blanks, links[..at]),
         linked_slots(blanks, links),
@@ -351,9 +343,6 @@ proof fn cause_is_kept(
   next = outline.of_part(parts[at], draft.blanks.size).slots
   all = outline.of_parts(parts, parts.size, first).slots
   prove all == done + next + all[done.size + next.size..]
-  prove every name: Text {
-    times_named(all, name) >= times_named(done, name) + times_named(next, name)
-  }
 
   prove every name: Text {
     draft.names.has(name) == (old_draft.names.has(name) or times_named(done, name) > 0)

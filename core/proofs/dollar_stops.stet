@@ -63,10 +63,7 @@ proof fn option_has_no_stop(out: [u8], option: [u8]) {
   require scan(out).mode is :options
   claim scan(out + escaped(option, special_in_option)) == scan(out)
 
-  if option.size > 0 {
-    option_has_no_stop(out, option[..option.size - 1])
-    last_byte_is_read(out, option, special_in_option)
-  }
+  if option.size > 0 { option_has_no_stop(out, option[..option.size - 1]) }
 }
 
 proof fn last_byte_is_read(out: [u8], text: [u8], special: AsciiSet) {
@@ -105,7 +102,6 @@ proof fn default_was_written(
   claim scan(filled + ['}']).mode is :text
   claim has_written(start, filled + ['}'], [:blank(index)], blanks)
 
-  prove found(filled + ['}']) == found(filled)
   prove every walk: List<Size> {
     if template.is_way_in(walk, [:blank(index)], blanks) {
       found(filled).has(walk[walk.size - 1] + 1)

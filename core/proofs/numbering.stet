@@ -83,7 +83,11 @@ proof fn gaps_are_closed(
   claim every index in 0..new.blanks.size { new.shows(index) }
 
   numbers_lead_back(new.before, was.before, indexes, origins)
+
+  // The same goes for what follows the cursor.
   numbers_lead_back(new.after, was.after, indexes, origins)
+
+  // A kept blank's default shows only blanks that are kept too.
   prove every at, blank in new.blanks {
     are_renumbered(blank.pieces(), kept[at].pieces(), origins) and every index: Size {
       if show(kept[at].pieces(), index) {
@@ -98,6 +102,7 @@ proof fn gaps_are_closed(
     numbers_lead_back(blank.pieces(), kept[at].pieces(), indexes, origins)
   }
 
+  // A blank was kept only because some piece that remains called for it.
   prove every index in 0..new.blanks.size { new.shows(index) } by {
     prove is_called_for(origins[index], is_shown, was)
   }

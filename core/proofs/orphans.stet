@@ -33,8 +33,5 @@ proof fn climbs_to_body(walk: [Size], whole: Template) {
     } else {
       climbs_to_body([outer] + walk, whole)
     }
-  } else {
-    prove template.is_way_in(walk, whole.before, whole.blanks)
-      or template.is_way_in(walk, whole.after, whole.blanks)
   }
 }

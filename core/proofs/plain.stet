@@ -10,8 +10,6 @@ proof fn encoding_joins(first: Str, second: Str, unit: Unit) {
   claim encoded(second, :code_points).size == second.char_count()
 
   utf16_join(first, second)
-  utf8_chars_join(first, second)
-  utf8_chars_size(second)
 }
 
 // Returns the text of some pieces, leaving out any blanks below this depth.
