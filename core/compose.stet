@@ -1,6 +1,6 @@
 // Turns an author's parts into a template.
 
-part proofs/compose
+part proofs/compose, proofs/compose_links, proofs/compose_refusals
 
 import ../snippets { Link, Part, Problem }
 import ./cycles
