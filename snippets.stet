@@ -109,8 +109,9 @@ pub fn Snippet.to_snippet_text(self, layout: Layout = Layout {}) -> Text {
 // no snippet support. The unit has no default, since a wrong one only shows up in text outside
 // ASCII.
 pub fn Snippet.to_plain(self, unit: Unit, layout: Layout = Layout {}) -> Plain {
-  // It has the same stop numbers as snippet text.
+  // It has the same stop numbers as snippet text, and each stop has its blank's name.
   claim plain.is_numbered_from_one(result) and result.stops.size == @template.blanks.size
+  claim every at, stop in result.stops { stop.name == @template.blanks[at].name }
 
   // An editor that counts in this unit is never sent outside the text, and finds its mirrors equal.
   claim plain.stays_in_text(result, unit)

@@ -64,6 +64,7 @@ type Writer { unit: Unit, text: Text = "", position: Size = 0, places: List<Plac
 
 pub fn write(template: Template, unit: Unit) -> Plain {
   claim is_numbered_from_one(result) and result.stops.size == template.blanks.size
+  claim every at, stop in result.stops { stop.name == template.blanks[at].name }
   claim stays_in_text(result, unit)
   claim mirrors_match(result, unit)
 

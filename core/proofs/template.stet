@@ -60,7 +60,10 @@ pub spec fn Template.has_same_stops(self, other: Template) -> Bool {
   have_same_stops(@before, other.before)
     and have_same_stops(@after, other.after)
     and @blanks.size == other.blanks.size
-    and every at, blank in @blanks { have_same_stops(blank.pieces(), other.blanks[at].pieces()) }
+    and every at, blank in @blanks {
+      blank.name == other.blanks[at].name
+        and have_same_stops(blank.pieces(), other.blanks[at].pieces())
+    }
 }
 
 spec fn have_same_stops(pieces: [Piece], others: [Piece]) -> Bool {
