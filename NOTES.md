@@ -22,5 +22,6 @@ SPEC.md leaves these open. Each has the answer that the package gives today.
 - A mirror of several lines keeps the indentation of its blank, and not that of its own line.
 - `spaces_per_tab` replaces every tab in the snippet, and not only leading ones. The layout's `indent` is left as it's given.
 - When a linked blank gives up its default, the blanks in that default go too, names and all. One that's still mirrored elsewhere stays, and one of those mirrors becomes its place.
+- A circle of defaults that goes with such a default isn't refused, since none of it is in the snippet.
 - A blank inside a mirrored default is mirrored there too, and plain text lists that range among its mirrors.
 - A stop in plain text has a name only if the outermost snippet declared or exposed it.

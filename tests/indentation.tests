@@ -56,3 +56,11 @@ test "a default's leading space isn't indentation in the middle of a line" {
   expect plain_text([:text("\t"), :blank("x", ""), spaced]) == "\t 1\n\t2"
   expect plain_text([:text("\tx ="), :nested("outer", [spaced])]) == "\tx = 1\n\t2"
 }
+
+test "no character but a space or a tab is indentation, even if it looks blank" {
+  for code in List.filled_by(256, code => code) + [0x2003, 0x2028, 0x3000] {
+    char = Char.of(u32(code)) else panic("each of these is a character")
+    if char is (' ' | '\t' | '\n' | '\r') { continue }
+    expect plain_text([:text(" {char} "), :blank("a", "1\n2")]) == " {char} 1\n 2"
+  }
+}

@@ -89,3 +89,12 @@ test "that failure names a blank that the outer author knows" {
     :insert_linked(inner, [:expose("top", "a"), :mirror("leaf", "a")]),
   ]) fails :contains_own_mirror("a")
 }
+
+test "a circle is refused unless it goes with a default that's given up" {
+  inner = Snippet([:nested("outer", [:nested("middle", [:blank("leaf", "")])])])
+  circle: List<Link> = [:expose("middle", "b"), :mirror("leaf", "b")]
+  dropping = Part.insert_linked(inner, circle + [Link.mirror("outer", "a")])
+  expect Snippet([:insert_linked(inner, circle)]) fails :contains_own_mirror("b")
+  expect Snippet([:blank("a", "x"), dropping]).to_snippet_text() == `${1:x}$1$0`
+  expect Snippet([:blank("a", "x"), dropping, :mirror("b")]) fails :contains_own_mirror("b")
+}
