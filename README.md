@@ -64,28 +64,40 @@ a cursor in a default.
 A snippet, default or option of several lines is indented like the line that it's placed on.
 
 ## What's proved
-- In a snippet that's accepted, no default contains its own mirror, even by way of other blanks or
-  links. The search for such a circle reports only real ones.
-- Parts are refused only for a problem that they really have, and the name in it is one at fault.
-  Parts with any of the problems above are refused.
-- In plain text, every range that's listed as a mirror holds the same text as its blank's range, in
-  each of the three units and under any layout. That every mirror is listed is only tested.
-- Snippet text is well formed, has exactly one final cursor, and has stops 1, 2, 3 and so on with no
-  gap, under any layout.
-- Plain text's stops have those same numbers, and its ranges and cursor lie within the text.
+These hold for every call that returns, with any parts and any layout.
+
+**Building a snippet** (the terms are in core/outline.stet and core/refusals.stet)
 - Two places share a stop just if a mirror or a link asked for that. So blanks of different snippets
   are never linked by having the same name, or by coming from the same snippet.
-- Blanks are visited, and the final cursor is chosen, as described above.
-- By the protocol's rules for backslashes, an escaped text or option reads back as it was written,
-  and doesn't change what follows it. The stops that are written around it are only tested.
+- Blanks are put in visiting order, and the final cursor is chosen, as described above.
+- No default in the snippet contains its own mirror, even by way of other blanks or links.
+- Parts with any of the other problems above are refused.
+- Parts are refused only for a problem that they really have, by a name that's at fault.
+
+Those are about the snippet as it's stored. That each output then writes every stop at its right
+place is only tested.
+
+**Snippet text**, as it's read by the protocol's grammar (core/grammar.stet)
+- It's well formed, has exactly one final cursor, and has stops 1, 2, 3 and so on with no gap, one
+  for each blank.
+- An escaped text or option reads back as it was written, and doesn't change what follows it. That
+  all of the author's texts and options get that far is only tested.
+
+**Plain text**, in bytes, UTF-16 units and code points
+- Its stops have those same numbers, and their blanks' names.
+- Its ranges and its cursor lie within the text.
+- Every range that's listed as a mirror holds the same text as its blank's range. That every mirror
+  is listed is only tested.
 
 ## What isn't
-- That each stop has a place in the plain text is checked on every call.
-- Which blanks are linked, the visiting order, which cursor is final and which snippets count as
-  circular are tested against a model, on thousands of random snippets.
-- That snippet text has the same text, stops and mirrors as plain text is tested on those too, with
-  a stand-in editor that follows the protocol's grammar. No real editor was tried.
-- Indentation, layouts and the other refusals are only tested.
+- The text itself, with its options, indentation, tabs and line endings, is tested character for
+  character against a model, on thousands of random snippets and layouts.
+- That snippet text has the same text, ranges and mirrors as plain text is tested on random snippets
+  too, with a stand-in editor. Both it and core/grammar.stet are our own readings of the protocol.
+  No real editor was tried.
+- Some things are checked on every call, and would panic: that each stop has a place in the plain
+  text, that snippet text is UTF-8, that a circle of defaults has a name to report, and that indexes
+  are in range. It isn't proved that a call never panics, or that it ends.
 
 ## Size
 There's no set limit. A million blanks with a mirror each take about 1.5 s and 800 MB. Defaults
