@@ -64,7 +64,7 @@ a cursor in a default.
 A snippet, default or option of several lines is indented like the line that it's placed on.
 
 ## What's proved
-These hold for every call that returns, with any parts and any layout.
+These hold for every call that ends without a panic, with any parts and any layout.
 
 **Building a snippet** (the terms are in core/outline.stet and core/refusals.stet)
 - Two places share a stop just if a mirror or a link asked for that. So blanks of different snippets
