@@ -72,7 +72,7 @@ proof fn gaps_are_closed(
   indexes: [Size],
   origins: [Size],
 ) {
-  require is_shown.size == was.blanks.size
+  require is_shown.size == was.blanks.size, indexes.size == was.blanks.size
   require every index: Size {
     is_called_for(index, is_shown, was) == (is_shown.get(index) == true)
   }
