@@ -34,3 +34,9 @@ test "each tab becomes as many spaces as are asked for, wherever it stands" {
   expect snippet.to_snippet_text(Layout { spaces_per_tab: width })
     == "{tab}{tab}a{tab}$\{1:{tab}}$\{2|x,y{tab}z|}$0"
 }
+
+test "the line ending doesn't rewrite the given indentation" {
+  indent = each("\n", "\r\n")
+  plain = Snippet([:text("a\nb")]).to_plain(:bytes, Layout { indent, line_ending: :crlf })
+  expect plain.text == "a\r\n{indent}b"
+}
