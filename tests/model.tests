@@ -119,11 +119,17 @@ fn indented(nodes: [Node], indent: [Node]) -> List<Node> {
 fn laid_out(nodes: [Node], layout: Layout) -> List<Node> {
   tab = if layout.spaces_per_tab is some(width) { " ".repeat(width) } else { "\t" }
   line_ending = if layout.line_ending is :crlf { "\r\n" } else { "\n" }
-  replaced(indented(replaced(nodes, '\t', tab), nodes_of(layout.indent)), '\n', line_ending)
-}
+  var out = List<Node>()
+  for at, node in nodes {
+    out.append(match node {
+      :char('\t') => nodes_of(tab)
+      :char('\n') if nodes.get(at + 1) == :char('\n') => nodes_of(line_ending)
+      :char('\n') => nodes_of(line_ending + layout.indent)
+      else => [node]
+    })
+  }
 
-fn replaced(nodes: [Node], char: Char, text: Str) -> List<Node> {
-  nodes.flat_map(node => if node == :char(char) { nodes_of(text) } else { [node] })
+  out
 }
 
 fn nodes_of(text: Str) -> List<Node> { text.char_list().map(char => Node.char(char)) }

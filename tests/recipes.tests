@@ -41,7 +41,11 @@ pub fn draw_layout(seed: u64) -> Layout {
 
   var rng = random.new(~seed)
   Layout {
-    indent: ["", " ", "\t", "\t  ", "$,é"][rng.below(5)],
+    indent: if rng.below(2) == 0 {
+      ["", " ", "\t", "\t  ", "$,é"][rng.below(5)]
+    } else {
+      draw_text(edit rng, 2)
+    },
     spaces_per_tab: snippets.TabWidth.of(rng.below(12) - 3),
     line_ending: if rng.below(2) == 0 { :lf } else { :crlf },
   }
