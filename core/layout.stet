@@ -23,8 +23,7 @@ pub fn apply(layout: Layout, take template: Template) -> Template {
 
   template.edit_texts(text => {
     if layout.spaces_per_tab is some(width) { text = text.replace("\t", " ".repeat(width)) }
-    lines.indent(edit text, layout.indent)
-    if layout.line_ending is :crlf { text = text.replace("\n", "\r\n") }
+    lines.indent(edit text, layout.indent, if layout.line_ending is :crlf { "\r\n" } else { "\n" })
   })
 
   template

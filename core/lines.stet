@@ -30,13 +30,13 @@ pub fn with_line_feeds(text: Str) -> Text { text.replace("\r\n", "\n").replace("
 
 // Indents each line but the first. An empty line stays empty, unless it's the last, since whatever
 // comes after this text will be on that one.
-pub fn indent(edit text: Text, prefix: Str) {
-  if prefix.is_empty() or not text.has('\n') { return }
+pub fn indent(edit text: Text, prefix: Str, line_break: Str = "\n") {
+  if not text.has('\n') { return }
 
   lines = text.split('\n').list()
   var indented = copy lines[0]
   for at in 1..lines.size {
-    indented.push('\n')
+    indented.add(line_break)
     if not lines[at].is_empty() or at == lines.size - 1 { indented.add(prefix) }
     indented.add(lines[at])
   }
