@@ -64,3 +64,32 @@ test "no character but a space or a tab is indentation, even if it looks blank" 
     expect plain_text([:text(" {char} "), :blank("a", "1\n2")]) == " {char} 1\n 2"
   }
 }
+
+test "an inserted snippet's leading space isn't indentation in the middle of a line" {
+  body = Snippet([:text("\{\n\t"), :blank("body", "work();"), :text("\n}")])
+  otherwise = Snippet([:text(" else "), :insert(copy body)])
+  expect plain_text([:text("if (x) "), :insert(body), :insert(otherwise)])
+    == "if (x) \{\n\twork();\n} else \{\n\twork();\n}"
+
+  spaced = Snippet([:text(" "), :choice("a", ["1\n2"]), :blank("b", "3\n4")])
+  expect plain_text([:text("\tx ="), :insert(copy spaced)]) == "\tx = 1\n\t23\n\t4"
+  expect plain_text([:text("\t"), :insert(spaced)]) == "\t 1\n\t 23\n\t 4"
+}
+
+test "a blank that moves to a mirror's place is indented like that line" {
+  inner = Snippet([
+    :text("\t\t"),
+    :nested("value", [:blank("item", "1\n2")]),
+    :text("\n "),
+    :mirror("item"),
+  ])
+
+  expect plain_text([:insert_linked(inner, [:mirror("value", "a")]), :blank("a", "")])
+    == "\t\t\n 1\n 2"
+}
+
+test "an empty line stays empty, even if an inserted snippet's last break begins it" {
+  statement = Part.insert(Snippet([:text("x = 1\n")]))
+  expect plain_text([:text("\{\n\t"), statement, :text("\n}")]) == "\{\n\tx = 1\n\n}"
+  expect plain_text([:text("\{\n\t"), statement, statement]) == "\{\n\tx = 1\n\tx = 1\n\t"
+}
