@@ -1,5 +1,6 @@
 // What's placed on an indented line is indented to match.
 import snippets { Part, Snippet }
+import ./recipes
 
 fn block(head: Str, body: Part) -> Snippet { Snippet([:text("{head} \{\n\t"), body, :text("\n}")]) }
 
@@ -92,4 +93,14 @@ test "an empty line stays empty, even if an inserted snippet's last break begins
   statement = Part.insert(Snippet([:text("x = 1\n")]))
   expect plain_text([:text("\{\n\t"), statement, :text("\n}")]) == "\{\n\tx = 1\n\n}"
   expect plain_text([:text("\{\n\t"), statement, statement]) == "\{\n\tx = 1\n\tx = 1\n\t"
+}
+
+test "moving the rest of a line into a snippet of its own changes nothing" {
+  start = Part.text(each("", "\t", "\tx", "x\n "))
+  space = Part.text(each("", " \t"))
+  for seed in 0..200 {
+    rest = Part.insert(recipes.build(recipes.draw(u64(seed))) catch _ { continue })
+    expect Snippet([start, :insert(Snippet([space, rest]))]).to_snippet_text()
+      == Snippet([start, space, rest]).to_snippet_text()
+  }
 }

@@ -1,11 +1,13 @@
 // A slow model of a snippet's exact text, which blanks are linked, how they're numbered and what's
 // refused, written from SPEC.md and NOTES.md. It works a character at a time, and knows each blank
-// by its snippet's number and its name, as in "2/a".
+// by its snippet's number and its name, as in "2/a". It indents nothing until all the snippets are
+// put together, and then reads each line's indentation from the text so far.
 import snippets { Layout, Link }
 import ./editor
 import ./recipes { Step }
 
-type Node = char(Char) | blank(Text)
+// An inserted snippet's start and its line breaks have its number. Any other break is a `char`.
+type Node = char(Char) | blank(Text) | mirror(Text) | start(Int) | line_break(Int)
 type Token = char(Char) | open(Text) | close
 type Refusal = own_mirror | link_to_nothing
 
@@ -20,55 +22,52 @@ type Model {
 // One snippet as it's read. The order is that of visiting, and includes the cursors.
 type Reading { number: Int, order: List<Text> = [], cursors: List<Text> = [] }
 
-// Where some steps stand. A default is in mid-line if more than indentation comes before it.
-type Setting { in_default: Bool = false, in_mid_line: Bool = false }
-
 type Finished { number: Int, body: List<Node>, order: List<Text>, cursor: Text? }
 
 fn Model.read_snippet(edit self, steps: [Step]) -> Finished fails Refusal {
   @snippet_count += 1
   var reading = Reading { number: @snippet_count }
-  body = @read(steps, edit reading, Setting {})
-  _ = @unfold(body, inside: [])
+  var body = @read(steps, edit reading, in_default: false)
+  tokens = @unfold(body, inside: [])
+  @give_places(edit body, reading.order.filter(id => tokens.has(:open(id))))
 
   has_own = steps.any(step => step is :cursor)
   cursor: Text? = if has_own { "{reading.number}/cursor" } else { reading.cursors.last() }
   Finished { number: reading.number, body, order: reading.order.filter(id => id != cursor), cursor }
 }
 
-fn Model.read(edit self, steps: [Step], edit reading: Reading, setting: Setting) -> List<Node>
+fn Model.read(edit self, steps: [Step], edit reading: Reading, in_default: Bool) -> List<Node>
     fails Refusal {
   var nodes = List<Node>()
   here = reading.number
   for step in steps {
-    (indent, in_mid_line) = last_line(nodes, setting)
-    within = Setting { in_default: true, in_mid_line }
-    known = @contents.size
     match step {
       :text(text) => for char in text.chars {
         if char == '\n' and nodes.last() == :char('\r') { _ = nodes.pop() }
         nodes.push(:char(char))
       }
-      :mirror(name) => nodes.push(:blank("{here}/{name}"))
+      :mirror(name) => nodes.push(:mirror("{here}/{name}"))
       :cursor => nodes.push(:blank("{here}/cursor"))
-      :blank(name, default) => nodes.push(@declare(name, [default], edit reading, within))
+      :blank(name, default) => nodes.push(@declare(name, [default], edit reading))
       :choice(name, options) => {
         @choices.add("{here}/{name}")
-        nodes.push(@declare(name, options.map(only_text), edit reading, within))
+        nodes.push(@declare(name, options.map(only_text), edit reading))
       }
       :insert(inner_steps, links) => {
         inner = @read_snippet(inner_steps)
         @link(inner, here, links)
-        nodes.append(indented(inner.body, indent))
+        if not inner.body.is_empty() { nodes.push(:start(inner.number)) }
+        for node in inner.body {
+          nodes.push(if node == :char('\n') { :line_break(inner.number) } else { node })
+        }
+
         reading.order.extend(inner.order)
         if inner.cursor is some(cursor) {
           reading.order.push(cursor)
-          if not setting.in_default { reading.cursors.push(cursor) }
+          if not in_default { reading.cursors.push(cursor) }
         }
       }
     }
-
-    @change_contents(from: known, content => indented(content, indent))
   }
 
   nodes.map(node => if node == :char('\r') { Node.char('\n') } else { node })
@@ -76,44 +75,66 @@ fn Model.read(edit self, steps: [Step], edit reading: Reading, setting: Setting)
 
 fn only_text(text: Text) -> List<Step> { [:text(text)] }
 
-fn Model.declare(
-  edit self,
-  name: Str,
-  contents: [List<Step>],
-  edit reading: Reading,
-  setting: Setting,
-) -> Node fails Refusal {
+fn Model.declare(edit self, name: Str, contents: [List<Step>], edit reading: Reading) -> Node
+    fails Refusal {
   id = "{reading.number}/{name}"
   reading.order.push(id)
-  all_read = contents.map(steps => @read(steps, edit reading, setting))
+  all_read = contents.map(steps => @read(steps, edit reading, in_default: true))
   @contents[id] = all_read
   :blank(id)
 }
 
-fn Model.change_contents(edit self, from: Size, change: fn([Node]) -> List<Node>) {
-  for id in @contents.keys()[from..] {
-    for edit content in @contents[id] { content = change(content) }
+// A blank that has lost its place takes that of its first mirror, in the body if there's one there.
+fn Model.give_places(edit self, edit body: List<Node>, shown: [Text]) {
+  defaults = shown.filter(id => @contents.has(id))
+  for id in shown {
+    rows = [body] + defaults.map(outer => @contents[outer][0])
+    if rows.any(row => row.has(:blank(id))) { continue }
+
+    first = rows.find_where(row => row.any(node => @shows(node, id))) else panic("it isn't shown")
+    at = rows[first].find_where(node => @shows(node, id)) else panic("it was just found")
+    if first == 0 {
+      body[at] = :blank(id)
+    } else {
+      @contents[defaults[first - 1]][0][at] = :blank(id)
+    }
   }
 }
 
-// Returns the indentation that these nodes give their last line, and whether it has more than that.
-fn last_line(nodes: [Node], setting: Setting) -> (List<Node>, Bool) {
-  last_break = nodes.find_last_where(node => node is :char('\n' | '\r'))
-  if last_break is none and setting.in_mid_line { return ([], true) }
-
-  line = nodes[(last_break else -1) + 1..]
-  content = line.find_where(node => node is not :char(' ' | '\t'))
-  (line[..(content else line.size)], content is not none)
+fn Model.shows(self, node: Node, id: Text) -> Bool {
+  node is (:blank(alias) | :mirror(alias)) and @resolve(alias) == id
 }
 
-fn indented(nodes: [Node], indent: [Node]) -> List<Node> {
-  var out = List<Node>()
-  for at, node in nodes {
-    out.push(node)
-    if node == :char('\n') and nodes.get(at + 1) != :char('\n') { out.extend(indent) }
+// Indents these nodes, which come after `before`, and the blanks that have their place among them.
+fn Model.indented(edit self, nodes: [Node], before: [Node]) -> List<Node> {
+  var out = List<Node>(), indents = Map<Int, List<Node>>()
+  var empty_line_at: Size? = none
+  for node in nodes {
+    match node {
+      :start(number) => indents[number] = last_indent(before + out)
+      :char('\n') | :line_break(_) => {
+        if empty_line_at is some(start) { out.truncate(start) }
+        out.push(:char('\n'))
+        empty_line_at = out.size
+        out.extend(if node is :line_break(number) { indents[number] } else { last_indent(before) })
+      }
+      else => {
+        if node is :blank(id) and @resolve(id) == id and @contents.get(id) is some(contents) {
+          @contents[id] = (copy contents).map(content => @indented(content, before + out))
+        }
+
+        out.push(node)
+        empty_line_at = none
+      }
+    }
   }
 
   out
+}
+
+fn last_indent(nodes: [Node]) -> List<Node> {
+  line = nodes[(nodes.find_last_where(node => node is :char('\n')) else -1) + 1..]
+  line[..(line.find_where(node => node is not :char(' ' | '\t')) else line.size)]
 }
 
 fn laid_out(nodes: [Node], layout: Layout) -> List<Node> {
@@ -161,7 +182,8 @@ fn Model.unfold(self, nodes: [Node], inside: List<Text>) -> List<Token> fails Re
   for node in nodes {
     match node {
       :char(char) => tokens.push(:char(char))
-      :blank(alias) => {
+      :start(_) | :line_break(_) => {}
+      :blank(alias) | :mirror(alias) => {
         id = @resolve(alias)
         if inside.has(id) { fail :own_mirror }
         tokens.push(:open(id))
@@ -183,8 +205,12 @@ data Expected { marked: Text, options: Map<Int, List<Text>> }
 fn predict(steps: [Step], layout: Layout) -> Expected fails Refusal {
   var model = Model {}
   snippet = model.read_snippet(steps)
-  model.change_contents(from: 0, content => laid_out(content, layout))
-  tokens = model.unfold(laid_out(snippet.body, layout), inside: [])
+  body = model.indented(snippet.body, before: [])
+  for id in model.contents.keys() {
+    for edit content in model.contents[id] { content = laid_out(content, layout) }
+  }
+
+  tokens = model.unfold(laid_out(body, layout), inside: [])
   stops = snippet.order.filter(id => tokens.has(:open(id)))
   marks = tokens.map(token => match token {
     :char(char) => "{char}"
