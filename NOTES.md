@@ -17,11 +17,11 @@ SPEC.md leaves these open. Each has the answer that the package gives today.
 
 ## Other rules
 - CR LF and a lone CR in an author's text are line breaks, and come out as the layout's line ending. A CR LF is one break even if it's divided between two texts that touch, unless they're in different snippets.
-- A line's indentation is its leading spaces and tabs, up to the first other character or stop. What a blank holds doesn't count towards it.
-- An empty line isn't indented. The line after a text's last line break is, since something may follow there.
+- A line's indentation is its leading spaces and tabs, up to the first other character or stop. What a blank holds doesn't count towards it. The outermost snippet is taken to begin a line, and an inserted one begins wherever it's placed.
+- An empty line isn't indented, unless a stop starts or ends there, or it's the last line of the output.
 - A mirror of several lines keeps the indentation of its blank, and not that of its own line.
 - `spaces_per_tab` replaces every tab in the snippet, and not only leading ones. The layout's `indent` is left as it's given.
-- When a linked blank gives up its default, the blanks in that default go too, names and all. One that's still mirrored elsewhere stays, and one of those mirrors becomes its place.
+- When a linked blank gives up its default, the blanks in that default go too, names and all. One that's still mirrored elsewhere stays, and keeps its turn in the visiting order. Its first mirror outside any default becomes its place, or else the first in the earliest default, and it's indented like that line.
 - A circle of defaults that goes with such a default isn't refused, since none of it is in the snippet.
 - A blank inside a mirrored default is mirrored there too, and plain text lists that range among its mirrors.
 - A stop in plain text has a name only if the outermost snippet declared or exposed it.

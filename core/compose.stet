@@ -4,7 +4,7 @@ part proofs/compose, proofs/compose_links, proofs/compose_refusals
 
 import ../snippets { Link, Part, Problem }
 import ./cycles
-import ./lines { Line }
+import ./lines
 import ./numbering
 import ./orphans
 import ./outline { Mark, Outline, Role, Row, Slot, plain_row }
@@ -25,7 +25,6 @@ type Run {
   is_default: Bool,
   pieces: List<Piece> = [],
   cursor: Cursor = :unmarked,
-  line: Line = Line(),
   // Whether the last thing that was added is a line break that the author wrote as a CR.
   is_after_cr: Bool = false,
 }
@@ -165,10 +164,10 @@ fn Draft.add_blank(edit self, name: Str, parts: [Part], edit run: Run) fails Pro
 
   // A blank is visited before those in its default, so it takes its place in the list first.
   index = @declare(name, :default([]))
-  var default = Run { is_default: true, line: run.line.relative() }
+  var default = Run { is_default: true }
   @add_all(parts, edit default)
   @blanks[index].content = :default(default.pieces)
-  @place(index, edit run)
+  run.add(:blank(index))
 }
 
 fn Draft.add_choice(edit self, name: Str, options: [Text], edit run: Run) fails Problem {
@@ -180,28 +179,7 @@ fn Draft.add_choice(edit self, name: Str, options: [Text], edit run: Run) fails 
   if options.is_empty() { fail :no_options(name) }
   if options.any(option => option.is_empty()) { fail :empty_option(name) }
 
-  @place(@declare(name, :choice(options.map(lines.with_line_feeds))), edit run)
-}
-
-// Puts the newest blank on the run's line. It's indented here and only here, along with the later
-// ones that are in its default, so its mirrors have the same text on any other line.
-fn Draft.place(edit self, index: Size, edit run: Run) {
-  proved require @is_valid() and run.is_valid()
-  claim @has_gained(old self, []) and run.has_gained(old run, plain_row([index]))
-
-  if not run.line.indent.is_empty() {
-    for edit blank in @blanks[index..] {
-      blank.edit_texts(text => lines.indent(edit text, run.line.indent))
-    }
-  }
-
-  prove every at, blank in @blanks {
-    stops_in(blank.pieces()) == stops_in((old @blanks)[at].pieces())
-  } by {
-    template.stops_are_equal(blank.pieces(), (old @blanks)[at].pieces())
-  }
-
-  run.add(:blank(index))
+  run.add(:blank(@declare(name, :choice(options.map(lines.with_line_feeds)))))
 }
 
 fn Draft.insert(edit self, take inner: Template, links: [Link], edit run: Run) fails Problem {
@@ -214,20 +192,21 @@ fn Draft.insert(edit self, take inner: Template, links: [Link], edit run: Run) f
     is_link_cause(problem, links, old inner.blanks, asked.slots, old self)
   }
 
-  move_to(edit inner, @blanks.size, run.line.indent)
+  move_to(edit inner, @blanks.size)
   @add_linked(inner.blanks, links)
+  run.add(:edge(:start))
   run.add_pieces(inner.before)
   if inner.is_cursor_marked { run.add_inserted_cursor(@add_unnamed()) }
   run.add_pieces(inner.after)
+  run.add(:edge(:end))
 }
 
-// Gives an inserted snippet the indexes and the indentation that it has in the outer one.
-fn move_to(edit inner: Template, first: Size, indent: Str) {
+// Gives an inserted snippet the indexes that it has in the outer one.
+fn move_to(edit inner: Template, first: Size) {
   proved require inner.is_in_range() and first <= Size.max_items()
   claim is_moved(inner, old inner, first)
 
   inner.replace_stops(piece => piece.renumbered(index => first + index))
-  inner.edit_texts(text => lines.indent(edit text, indent))
   proof stops_move(inner.before, old inner.before, first)
   proof stops_move(inner.after, old inner.after, first)
   prove every at, blank in inner.blanks {
@@ -325,20 +304,12 @@ fn Run.add_pieces(edit self, take pieces: List<Piece>) {
   }
 }
 
-// Texts that touch are joined, so it makes no difference how the author divided them.
 fn Run.add(edit self, take piece: Piece) {
   proved require @is_valid()
   claim @has_gained(old self, plain_row(stops_in([old piece])))
 
-  @is_after_cr = false
-  if piece is :text(text) {
-    if text.is_empty() { return }
-    @line.pass_text(text)
-    if edit @pieces.last() is some(:text(last)) { return last.add(text) }
-  } else {
-    @line.pass_blank()
-  }
-
+  // Two texts still touch if there's only an empty snippet between them.
+  if piece is not :edge(_) { @is_after_cr = false }
   @pieces.push(piece)
 }
 

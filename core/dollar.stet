@@ -35,6 +35,7 @@ fn write_pieces(edit out: List<u8>, pieces: [Piece], blanks: [Blank]) {
     spec before = out
     match piece {
       :text(text) => write_text(edit out, text)
+      :edge(_) => panic("a layout leaves no edges")
       // allow(may-not-terminate): No blank is inside its own default.
       :blank(index) => write_blank(edit out, index, blanks, pieces[at + 1..])
       :mirror(index) => write_bare_stop(edit out, index + 1, pieces[at + 1..])

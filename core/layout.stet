@@ -1,7 +1,10 @@
-// Fits a template to the file that it's going into.
+// Indents a template, and fits it to the file that it's going into. Nothing is indented before
+// this, since only the outermost snippet knows which line each part ends up on.
 
-import ./lines
-import ./template { Template }
+part proofs/layout
+
+import ./lines { Indenter }
+import ./template { Blank, Piece, Template, have_same_blanks, have_same_stops }
 
 pub type TabWidth = Int where it >= 1
 pub type LineEnding = lf | crlf
@@ -15,16 +18,91 @@ pub data Layout {
   line_ending: LineEnding = :lf,
 }
 
-// Each text is changed without regard to where it stands, so mirrors still match their blanks.
-pub fn apply(layout: Layout, take template: Template) -> Template {
-  claim result.has_same_stops(old template)
-  claim if (old template).is_in_range() { result.is_in_range() }
-  claim if (old template).reaches_all() { result.reaches_all() }
+// `fitted` has all of the template's blanks, and each is laid out when its place is reached.
+type Fitter { spaces_per_tab: TabWidth?, indenter: Indenter, fitted: List<Blank> }
 
-  template.edit_texts(text => {
-    if layout.spaces_per_tab is some(width) { text = text.replace("\t", " ".repeat(width)) }
-    lines.indent(edit text, layout.indent, if layout.line_ending is :crlf { "\r\n" } else { "\n" })
-  })
+// A blank is laid out at its own place and nowhere else, so its mirrors still match it. The result
+// has no edges, and its texts neither touch nor are empty.
+pub fn apply(layout: Layout, template: Template) -> Template {
+  claim result.has_same_stops(template)
+  claim if template.is_in_range() { result.is_in_range() }
+  claim if template.reaches_all() { result.reaches_all() }
 
-  template
+  var fitter = Fitter {
+    spaces_per_tab: layout.spaces_per_tab,
+    indenter: Indenter(layout.indent, if layout.line_ending is :crlf { "\r\n" } else { "\n" }),
+    fitted: template.blanks,
+  }
+
+  before = fitter.fit_pieces(template.before, template.blanks)
+  fitter.indenter.pass_stop()  // This is the cursor.
+  after = fitter.fit_pieces(template.after, template.blanks)
+  laid_out = Template {
+    before,
+    after,
+    is_cursor_marked: template.is_cursor_marked,
+    blanks: fitter.fitted,
+  }
+
+  proof all_are_still_reached(laid_out, template)
+  laid_out
+}
+
+fn Fitter.fit_pieces(edit self, pieces: [Piece], blanks: [Blank]) -> List<Piece> {
+  proved require have_same_blanks(@fitted, blanks)
+  claim have_same_blanks(@fitted, blanks) and have_same_stops(result, pieces)
+
+  var out = List<Piece>(), text = ""
+  for at, piece in pieces {
+    invariant have_same_blanks(@fitted, blanks) and have_same_stops(out, pieces[..at])
+
+    match piece {
+      :text(literal) => @write(literal, edit text)
+      :edge(:start) => @indenter.open()
+      :edge(:end) => @indenter.close_snippet()
+      :blank(index) | :mirror(index) => {
+        @end_text(replace(edit text, ""), edit out)
+        out.push(piece)
+
+        // allow(may-not-terminate): No blank is inside its own default.
+        if piece is :blank(_) { @fit_blank(index, blanks) } else { @indenter.pass_stop() }
+      }
+    }
+  }
+
+  @end_text(text, edit out)
+  out
+}
+
+fn Fitter.fit_blank(edit self, index: Size, blanks: [Blank]) {
+  proved require have_same_blanks(@fitted, blanks)
+  claim have_same_blanks(@fitted, blanks)
+
+  @indenter.open()
+  @fitted[index].content = match blanks[index].content {
+    :default(pieces) => :default(@fit_pieces(pieces, blanks))
+    :choice(options) => :choice(options.map(option => @fit_option(option)))
+  }
+
+  @indenter.close_blank()
+}
+
+fn Fitter.fit_option(edit self, option: Str) -> Text {
+  var text = ""
+  @write(option, edit text)
+  @indenter.flush(edit text)
+  text
+}
+
+fn Fitter.write(edit self, text: Str, edit out: Text) {
+  if @spaces_per_tab is some(width) and text.has('\t') {
+    @indenter.write(text.replace("\t", " ".repeat(width)), edit out)
+  } else {
+    @indenter.write(text, edit out)
+  }
+}
+
+fn Fitter.end_text(edit self, take text: Text, edit out: List<Piece>) {
+  @indenter.flush(edit text)
+  if not text.is_empty() { out.push(:text(text)) }
 }

@@ -2,44 +2,72 @@
 
 const indenting = ascii_set(" \t")
 
-// The line that's being written.
-pub type Line { pub readonly indent: Text = "", has_content: Bool = false }
+// An empty line's indentation is held back until there's something to put after it.
+type Progress = empty | in_indent | past_indent
 
-pub fn Line.new() -> Line { Line {} }
-
-// Moves past some text.
-pub fn Line.pass_text(edit self, text: Str) {
-  (first, last) = text.cut_last('\n')
-  if last is not none { self = Line {} }
-  if @has_content { return }
-
-  rest = last else first
-  content = rest.trim_start_chars(indenting)
-  @indent.add(rest.first_bytes(rest.size - content.size))
-  @has_content = not content.is_empty()
+// Follows a snippet's lines from first to last, and indents each but the first.
+pub type Indenter {
+  line_break: Text,
+  // The current line's indentation, and how far that line has got.
+  indent: Text,
+  progress: Progress = :in_indent,
+  // For each snippet or blank that's open, the size of the indentation that it was placed at. Every
+  // line since then has begun with that, so it's a prefix of `indent`.
+  margins: List<Size>,
 }
 
-// Moves past a blank. The user may type over it, so what it holds has no say in the indentation.
-pub fn Line.pass_blank(edit self) { @has_content = true }
+pub fn Indenter.new(indent: Str, line_break: Str) -> Indenter {
+  Indenter { line_break, indent, margins: [indent.size] }
+}
 
-// Returns the same line as a default that starts here sees it, with the indentation so far left
-// out.
-pub fn Line.relative(self) -> Line { Line { has_content: @has_content } }
+pub fn Indenter.write(edit self, text: Str, edit out: Text) {
+  var is_first = true
+  for line in text.split('\n') {
+    if not is_first { @break_line(edit out) }
+    is_first = false
+    if line.is_empty() { continue }
+
+    @flush(edit out)
+    out.add(line)
+    if @progress is :in_indent {
+      content = line.trim_start_chars(indenting)
+      @indent.add(line.first_bytes(line.size - content.size))
+      if not content.is_empty() { @progress = :past_indent }
+    }
+  }
+}
+
+fn Indenter.break_line(edit self, edit out: Text) {
+  out.add(@line_break)
+  @return_to_margin()
+  @progress = :empty
+}
+
+// Writes any indentation that was held back. A stop needs that at its start and its end, and so
+// does whatever comes after the snippet.
+pub fn Indenter.flush(edit self, edit out: Text) {
+  if @progress is :empty {
+    out.add(@indent)
+    @progress = :in_indent
+  }
+}
+
+// Begins an inserted snippet or a blank, whose later lines are indented like the current one.
+pub fn Indenter.open(edit self) { @margins.push(@indent.size) }
+
+pub fn Indenter.close_snippet(edit self) { _ = @margins.pop() }
+
+// The user may type over a blank, so what it held has no say in the indentation of what follows.
+pub fn Indenter.close_blank(edit self) {
+  @return_to_margin()
+  _ = @margins.pop()
+  @pass_stop()
+}
+
+pub fn Indenter.pass_stop(edit self) { @progress = :past_indent }
+
+fn Indenter.return_to_margin(edit self) {
+  @indent.truncate(@margins.last() else panic("the outermost snippet is never closed"))
+}
 
 pub fn with_line_feeds(text: Str) -> Text { text.replace("\r\n", "\n").replace("\r", "\n") }
-
-// Indents each line but the first. An empty line stays empty, unless it's the last, since whatever
-// comes after this text will be on that one.
-pub fn indent(edit text: Text, prefix: Str, line_break: Str = "\n") {
-  if not text.has('\n') { return }
-
-  lines = text.split('\n').list()
-  var indented = copy lines[0]
-  for at in 1..lines.size {
-    indented.add(line_break)
-    if not lines[at].is_empty() or at == lines.size - 1 { indented.add(prefix) }
-    indented.add(lines[at])
-  }
-
-  text = indented
-}

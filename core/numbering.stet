@@ -66,7 +66,7 @@ pub spec fn are_renumbered(new: [Piece], was: [Piece], origins: [Size]) -> Bool 
     if piece.index() is some(index) {
       index < origins.size and was[at].index() == origins[index]
     } else {
-      was[at] is :text(_)
+      was[at].index() is none
     }
   }
 }

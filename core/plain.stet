@@ -103,6 +103,7 @@ fn Writer.write_pieces(edit self, pieces: [Piece], blanks: [Blank], in_mirror: B
     spec before = self
     match piece {
       :text(text) => @write_text(text)
+      :edge(_) => panic("a layout leaves no edges")
       // allow(may-not-terminate): No default contains its own blank, or a mirror of that.
       :blank(index) => @write_blank(index, blanks, is_mirror: in_mirror)
       :mirror(index) => @write_blank(index, blanks, is_mirror: true)

@@ -3,8 +3,11 @@
 part proofs/template
 
 // A blank is named by its index in the template's list. Its content is kept there and nowhere else,
-// so a mirror can't come to differ from it.
-pub type Piece = text(Text) | blank(Size) | mirror(Size)
+// so a mirror can't come to differ from it. Texts aren't indented until a layout is applied.
+pub type Piece = text(Text) | edge(Edge) | blank(Size) | mirror(Size)
+
+// Where an inserted snippet starts or ends. A layout needs this to indent it.
+pub type Edge = start | end
 
 pub type Content = default(List<Piece>) | choice(List<Text>)
 pub data Blank { name: Text?, content: Content }
@@ -22,14 +25,14 @@ pub data Template {
 // Returns the index of the blank that this piece shows.
 pub fn Piece.index(self) -> Size? {
   match self {
-    :text(_) => none
+    :text(_) | :edge(_) => none
     :blank(index) | :mirror(index) => index
   }
 }
 
 pub fn Piece.renumbered(self, new_index: fn(Size) -> Size) -> Piece {
   match self {
-    :text(_) => self
+    :text(_) | :edge(_) => self
     :blank(index) => :blank(new_index(index))
     :mirror(index) => :mirror(new_index(index))
   }
@@ -64,29 +67,6 @@ fn replace_stops_in(edit pieces: [Piece], change: fn(Piece) -> Piece) {
   claim are_replaced(pieces, old pieces, change)
 
   for edit piece in pieces {
-    if piece is not :text(_) { piece = change(piece) }
-  }
-}
-
-// Calls `change` on each literal text of the default, or on each option.
-pub fn Blank.edit_texts(edit self, change: fn(edit Text)) {
-  claim @name == old @name and have_same_stops(@pieces(), (old self).pieces())
-
-  match edit @content {
-    :default(pieces) => edit_texts_in(edit pieces, change)
-    :choice(options) => for edit option in options { change(edit option) }
-  }
-}
-
-// Calls `change` on each literal text and each option, wherever it is.
-pub fn Template.edit_texts(edit self, change: fn(edit Text)) {
-  edit_texts_in(edit @before, change)
-  edit_texts_in(edit @after, change)
-  for edit blank in @blanks { blank.edit_texts(change) }
-}
-
-fn edit_texts_in(edit pieces: [Piece], change: fn(edit Text)) {
-  for edit piece in pieces {
-    if edit piece is :text(text) { change(edit text) }
+    if piece is (:blank(_) | :mirror(_)) { piece = change(piece) }
   }
 }

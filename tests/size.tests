@@ -32,3 +32,11 @@ test "a chain of mirrors that doubles at each link is checked without being writ
 
   expect Snippet(parts).to_snippet_text().ends_with("$\{201:$200$200}$0")
 }
+
+test "defaults nested 2,000 deep can each add to the indentation" {
+  var parts: List<Part> = [:blank("innermost", "a\nb")]
+  for level in 0..2000 { parts = [:nested("{level}", [Part.text(" ")] + parts)] }
+
+  indent = " ".repeat(2000)
+  expect Snippet(parts).to_plain(:bytes).text == "{indent}a\n{indent}b"
+}

@@ -60,7 +60,7 @@ spec fn are_moved(new: [Piece], was: [Piece], first: Int) -> Bool {
     if piece.index() is some(index) {
       new[at].index() is some(now) and now == first + index
     } else {
-      new[at] is :text(_)
+      new[at].index() is none
     }
   }
 }

@@ -55,21 +55,25 @@ pub spec fn Template.shows(self, index: Size) -> Bool {
   @has_piece(:blank(index)) or @has_piece(:mirror(index))
 }
 
-// Says whether two templates differ only in their texts and options.
+// Says whether two templates have the same blanks and mirrors in the body, and in each default.
 pub spec fn Template.has_same_stops(self, other: Template) -> Bool {
   have_same_stops(@before, other.before)
     and have_same_stops(@after, other.after)
-    and @blanks.size == other.blanks.size
-    and every at, blank in @blanks {
-      blank.name == other.blanks[at].name
-        and have_same_stops(blank.pieces(), other.blanks[at].pieces())
-    }
+    and have_same_blanks(@blanks, other.blanks)
 }
 
-spec fn have_same_stops(pieces: [Piece], others: [Piece]) -> Bool {
-  pieces.size == others.size and every at, piece in pieces {
-    if piece is :text(_) { others[at] is :text(_) } else { others[at] == piece }
+pub spec fn have_same_blanks(blanks: [Blank], others: [Blank]) -> Bool {
+  blanks.size == others.size and every at, blank in blanks {
+    blank.name == others[at].name and have_same_stops(blank.pieces(), others[at].pieces())
   }
+}
+
+pub spec fn have_same_stops(pieces: [Piece], others: [Piece]) -> Bool {
+  only_stops(pieces) == only_stops(others)
+}
+
+pub spec fn only_stops(pieces: [Piece]) -> [Piece] {
+  pieces.filter(piece => piece.index() is not none)
 }
 
 // Says whether two templates show the same blanks everywhere, whichever of those are the mirrors.
@@ -92,7 +96,7 @@ pub spec fn is_replaced(new: Blank, was: Blank, change: fn(Piece) -> Piece) -> B
 
 pub spec fn are_replaced(new: [Piece], was: [Piece], change: fn(Piece) -> Piece) -> Bool {
   new.size == was.size and every at, piece in was {
-    if piece is :text(_) { new[at] == piece } else { new[at] == change(piece) }
+    if piece.index() is none { new[at] == piece } else { new[at] == change(piece) }
   }
 }
 
@@ -101,7 +105,7 @@ pub spec fn stops_in(pieces: [Piece]) -> [Int] {
   last = pieces.last() else return []
   before = stops_in(pieces[..pieces.size - 1])
   match last {
-    :text(_) => before
+    :text(_) | :edge(_) => before
     :blank(index) | :mirror(index) => before + [Int(index)]
   }
 }

@@ -1,0 +1,36 @@
+// The proof that a layout leaves every blank with a place in the text.
+
+part of layout
+
+proof fn stops_are_shared(pieces: [Piece], others: [Piece]) {
+  require have_same_stops(pieces, others)
+  claim every index: Size { pieces.has(:blank(index)) == others.has(:blank(index)) }
+}
+
+proof fn way_in_is_kept(walk: [Size], new: Template, was: Template) {
+  require new.has_same_stops(was) and walk.size > 0 and template.is_nesting(walk, was.blanks)
+  require was.before.has(:blank(walk[0])) or was.after.has(:blank(walk[0]))
+  claim new.reaches(walk[walk.size - 1])
+
+  stops_are_shared(new.before, was.before)
+  stops_are_shared(new.after, was.after)
+  prove every at in 1..walk.size { new.blanks[walk[at - 1]].pieces().has(:blank(walk[at])) } by {
+    stops_are_shared(new.blanks[walk[at - 1]].pieces(), was.blanks[walk[at - 1]].pieces())
+  }
+
+  prove template.is_nesting(walk, new.blanks)
+}
+
+proof fn all_are_still_reached(new: Template, was: Template) {
+  require new.has_same_stops(was)
+  claim if was.reaches_all() { new.reaches_all() }
+
+  prove every walk: List<Size> {
+    if template.is_way_in(walk, was.before, was.blanks)
+        or template.is_way_in(walk, was.after, was.blanks) {
+      new.reaches(walk[walk.size - 1])
+    }
+  } by {
+    way_in_is_kept(walk, new, was)
+  }
+}
