@@ -20,7 +20,12 @@ type Model {
 }
 
 // One snippet as it's read. The order is that of visiting, and includes the cursors.
-type Reading { number: Int, order: List<Text> = [], cursors: List<Text> = [] }
+type Reading {
+  number: Int,
+  order: List<Text> = [],
+  cursors: List<Text> = [],
+  has_bad_link: Bool = false,
+}
 
 type Finished { number: Int, body: List<Node>, order: List<Text>, cursor: Text? }
 
@@ -28,6 +33,9 @@ fn Model.read_snippet(edit self, steps: [Step]) -> Finished fails Refusal {
   @snippet_count += 1
   var reading = Reading { number: @snippet_count }
   var body = @read(steps, edit reading, in_default: false)
+
+  // A link is refused only now, since the snippets after it were built before this one.
+  if reading.has_bad_link { fail :link_to_nothing }
   tokens = @unfold(body, inside: [])
   @give_places(edit body, reading.order.filter(id => tokens.has(:open(id))))
 
@@ -55,7 +63,7 @@ fn Model.read(edit self, steps: [Step], edit reading: Reading, in_default: Bool)
       }
       :insert(inner_steps, links) => {
         inner = @read_snippet(inner_steps)
-        @link(inner, here, links)
+        @link(inner, here, links) catch _ { reading.has_bad_link = true }
         if not inner.body.is_empty() { nodes.push(:start(inner.number)) }
         for node in inner.body {
           nodes.push(if node == :char('\n') { :line_break(inner.number) } else { node })
