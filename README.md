@@ -46,9 +46,9 @@ fn main() {
 | `:mirror(inner, outer)` | The inner blank gives up its default, and repeats the outer one. |
 | `:expose(inner, outer)` | The inner blank gets a name in the outer snippet, so that siblings and snippets further out can link to it. |
 
-Blanks are visited in the order that they're declared, each before those in its default. An inserted
-snippet's cursor is visited after its blanks. If the outer snippet marks none, the last such cursor
-outside any default is the final one.
+Blanks are visited in the order that they're declared, each before those that are declared in its
+default. An inserted snippet's cursor is visited after its blanks. If the outer snippet marks none,
+the last such cursor outside any default is the final one.
 
 `Snippet(parts)` fails with a `Problem` for a name that's unknown, declared twice or linked twice, a
 default that contains its own mirror, a choice with no options or an empty one, a second cursor, or

@@ -98,3 +98,17 @@ test "a circle is refused unless it goes with a default that's given up" {
   expect Snippet([:blank("a", "x"), dropping]).to_snippet_text() == `${1:x}$1$0`
   expect Snippet([:blank("a", "x"), dropping, :mirror("b")]) fails :contains_own_mirror("b")
 }
+
+test "a blank that moves into a later default keeps its turn, and prefers a place outside any" {
+  parts: List<Part> = [
+    :nested("value", [:blank("item", "x")]),
+    :nested("getter", [:text("get_"), :mirror("item")]),
+  ]
+
+  links: List<Link> = [:mirror("value", "a")]
+  expect Snippet([:blank("a", ""), :insert_linked(Snippet(parts), links)]).to_snippet_text()
+    == `$1$1${3:get_${2:x}}$0`
+  expect Snippet([:blank("a", ""), :insert_linked(Snippet(parts + [Part.mirror("item")]), links)])
+      .to_snippet_text()
+    == `$1$1${3:get_$2}${2:x}$0`
+}
