@@ -12,13 +12,12 @@ proof fn way_in_is_kept(walk: [Size], new: Template, was: Template) {
   require was.before.has(:blank(walk[0])) or was.after.has(:blank(walk[0]))
   claim new.reaches(walk[walk.size - 1])
 
+  // The walk starts on one side of the cursor, and each later step is in the default before it.
   stops_are_shared(new.before, was.before)
   stops_are_shared(new.after, was.after)
   prove every at in 1..walk.size { new.blanks[walk[at - 1]].pieces().has(:blank(walk[at])) } by {
     stops_are_shared(new.blanks[walk[at - 1]].pieces(), was.blanks[walk[at - 1]].pieces())
   }
-
-  prove template.is_nesting(walk, new.blanks)
 }
 
 proof fn all_are_still_reached(new: Template, was: Template) {
