@@ -5,6 +5,10 @@ SPEC.md leaves these open. Each has the answer that the package gives today.
 - **Which dialect is "dollar-sign snippet text"?** That of the Language Server Protocol, which is also VS Code's. TextMate's backticks mean nothing there, so they aren't escaped. Variables and transforms aren't offered.
 - **What becomes of the cursor of a snippet that's placed inside another?** It's an ordinary stop, visited after that snippet's blanks. But if the outer snippet marks no cursor, the last such one outside any default is final.
 - **Whose default wins when two blanks are linked?** The outer snippet's. The inner blank becomes its mirror.
+- **Should a mirror of several lines be indented like its own line?** It keeps its blank's indentation, since mirrors must begin with identical text. On a deeper line that misplaces its later lines, which matters in Python or YAML. The alternative is to refuse such a mirror.
+- **Should a circle of defaults be refused when a link drops all of it?** It's accepted, since none of it is in the snippet. A strict reading of SPEC.md would refuse it.
+- **Should it be refused to expose a blank that another link drops?** It's accepted, and if nothing mirrors the blank, its new name is silently gone. A later link to that name fails as unknown.
+- **Should `spaces_per_tab` replace only leading tabs?** It replaces every tab in the snippet, even one inside a string literal.
 
 ## What must always hold
 1. Tab visits stops 1, 2, 3 and so on, with no number skipped.
@@ -12,16 +16,14 @@ SPEC.md leaves these open. Each has the answer that the package gives today.
 3. Typing in one snippet's blank never changes another snippet's, unless I linked them.
 4. A blank and its mirrors start out with the same text, wherever they stand and however they're indented.
 5. A default that contains its own mirror is refused, even by way of other blanks or snippets.
-6. My text arrives as I wrote it, apart from indentation and line endings. It's never read as a stop.
+6. My text arrives as I wrote it, apart from indentation, line endings and any tabs that I asked to have replaced. It's never read as a stop.
 7. An editor without snippet support gets the same text and stops as one with it.
 
 ## Other rules
 - CR LF and a lone CR in an author's text are line breaks, and come out as the layout's line ending. A CR LF is one break even if it's divided between two texts that touch, unless they're in different snippets.
 - A line's indentation is its leading spaces and tabs, up to the first other character or stop. What a blank holds doesn't count towards it. The outermost snippet is taken to begin a line, and an inserted one begins wherever it's placed.
 - An empty line isn't indented, unless a stop starts or ends there, or it's the last line of the output.
-- A mirror of several lines keeps the indentation of its blank, and not that of its own line.
-- `spaces_per_tab` replaces every tab in the snippet, and not only leading ones. The layout's `indent` is left as it's given.
+- The layout's `indent` is left as it's given, whatever the tab width and the line ending.
 - When a linked blank gives up its default, the blanks in that default go too, names and all. One that's still mirrored elsewhere stays, and keeps its turn in the visiting order. Its first mirror outside any default becomes its place, or else the first in the earliest default, and it's indented like that line.
-- A circle of defaults that goes with such a default isn't refused, since none of it is in the snippet.
 - A blank inside a mirrored default is mirrored there too, and plain text lists that range among its mirrors.
 - A stop in plain text has a name only if the outermost snippet declared or exposed it.

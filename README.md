@@ -61,7 +61,8 @@ a cursor in a default.
 - Both take a last, optional `Layout { indent: "  ", spaces_per_tab: 4, line_ending: :crlf }`. Leave
   out `indent` for an editor that expands snippet text, since it indents by itself.
 
-A snippet, default or option of several lines is indented like the line that it's placed on.
+A snippet, default or option of several lines is indented like the line that it's placed on. A mirror
+isn't: it has its blank's text, indentation and all.
 
 ## What's proved
 These hold for every call that ends without a panic, with any parts and any layout.
@@ -95,12 +96,15 @@ place is only tested.
 - That snippet text has the same text, ranges and mirrors as plain text is tested on random snippets
   too, with a stand-in editor. Both it and core/grammar.stet are our own readings of the protocol.
   No real editor was tried.
-- Some things are checked on every call, and would panic: that each stop has a place in the plain
-  text, that snippet text is UTF-8, that a circle of defaults has a name to report, and that indexes
-  are in range. It isn't proved that a call never panics, or that it ends.
+- Some things are checked on every call, and would panic. For example, each stop has to have a place
+  in the plain text, snippet text has to be UTF-8, and indexes have to be in range. It isn't proved
+  that a call never panics, or that it ends.
 
 ## Size
-There's no set limit. A million blanks with a mirror each take about 1.5 s and 800 MB. Defaults
-nested 100,000 deep work, but a chain of a million overflows the stack, which is a panic. Plain text
-spells out every mirror, so a chain of defaults that each mirror the last one twice doubles it at
-each link. Snippet text stays short.
+There's no set limit. A million blanks with a mirror each take about 1.5 s and 800 MB.
+- Defaults nested 100,000 deep work. By 150,000 the stack overflows, which is a panic, and may only
+  come when the snippet is written out. So does a chain of a million that each mirror the next.
+- Plain text spells out every mirror, so a chain of defaults that each mirror the last one twice
+  doubles it at each link. Snippet text stays short.
+- An inserted snippet is copied, so pass a long list of parts in one call. Adding 10,000 rows one at
+  a time, each in a new snippet around the last, takes over 10 s.
