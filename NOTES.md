@@ -2,10 +2,6 @@
 
 ## Open questions
 SPEC.md leaves these open. Each has the answer that the package gives today.
-- **Which dialect is "dollar-sign snippet text"?** That of the Language Server Protocol, which is also VS Code's. TextMate's backticks mean nothing there, so they aren't escaped. Variables and transforms aren't offered.
-- **What becomes of the cursor of a snippet that's placed inside another?** It's an ordinary stop, visited after that snippet's blanks. But if the outer snippet marks no cursor, the last such one outside any default is final.
-- **Whose default wins when two blanks are linked?** The outer snippet's. The inner blank becomes its mirror.
-- **Should a mirror of several lines be indented like its own line?** It keeps its blank's indentation, since mirrors must begin with identical text. On a deeper line that misplaces its later lines, which matters in Python or YAML. The alternative is to refuse such a mirror.
 - **Should a circle of defaults be refused when a link drops all of it?** It's accepted, since none of it is in the snippet. A strict reading of SPEC.md would refuse it.
 - **Should it be refused to expose a blank that another link drops?** It's accepted, and if nothing mirrors the blank, its new name is silently gone. A later link to that name fails as unknown.
 - **Should `spaces_per_tab` replace only leading tabs?** It replaces every tab in the snippet, even one inside a string literal.
@@ -20,6 +16,11 @@ SPEC.md leaves these open. Each has the answer that the package gives today.
 7. An editor without snippet support gets the same text and stops as one with it.
 
 ## Other rules
+- Snippet text is in the dialect of the Language Server Protocol and VS Code. TextMate's backticks mean nothing there, so they aren't escaped. Variables and transforms aren't offered.
+- An inner snippet's cursor is an ordinary stop, unless it's the last outside any default and the outer snippet marks none. Then it's final.
+- The outer default wins a link, and the inner blank becomes its mirror.
+- A mirror of several lines is accepted, and keeps its blank's indentation.
+- No size is a limit or a reason to refuse, and the sizes that README.md says work have to work. Snippet text for a doubling chain of mirrors is short and quick, with any layout.
 - CR LF and a lone CR in an author's text are line breaks, and come out as the layout's line ending. A CR LF is one break even if it's divided between two texts that touch, unless they're in different snippets.
 - A line's indentation is its leading spaces and tabs, up to the first other character or stop. What a blank holds doesn't count towards it. The outermost snippet is taken to begin a line, and an inserted one begins wherever it's placed.
 - An empty line isn't indented, unless a stop starts or ends there, or it's the last line of the output.
