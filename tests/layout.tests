@@ -27,12 +27,12 @@ test "snippet text is laid out too, and the indentation is escaped like any othe
     == "a\r\n\\$,$\{1|1\r\n$\\,2|}$0"
 }
 
-test "each tab becomes as many spaces as are asked for, wherever it stands" {
+test "each tab that starts a line becomes as many spaces as are asked for, and no other does" {
   width = each(1, 3, 4, 8, 100)
   tab = " ".repeat(width)
   snippet = Snippet([:text("\t\ta\t"), :blank("b", "\t"), :choice("c", ["x", "y\tz"])])
   expect snippet.to_snippet_text(Layout { spaces_per_tab: width })
-    == "{tab}{tab}a{tab}$\{1:{tab}}$\{2|x,y{tab}z|}$0"
+    == "{tab}{tab}a\t$\{1:\t}$\{2|x,y\tz|}$0"
 }
 
 test "the line ending doesn't rewrite the given indentation" {
