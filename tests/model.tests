@@ -2,7 +2,7 @@
 // refused, written from SPEC.md and NOTES.md. It works a character at a time, and knows each blank
 // by its snippet's number and its name, as in "2/a". It indents nothing until all the snippets are
 // put together, and then reads each line's indentation from the text so far.
-import snippets { Layout, Link }
+import snippets { Layout, Link, Snippet }
 import ./editor
 import ./recipes { Step }
 
@@ -145,13 +145,35 @@ fn last_indent(nodes: [Node]) -> List<Node> {
   line[..(line.find_where(node => node is not :char(' ' | '\t')) else line.size)]
 }
 
+// Replaces the tabs that start a line, in these nodes and in the blanks that have their place among
+// them. The user sees them after `before`.
+fn Model.spaced(edit self, nodes: [Node], before: [Node], width: Int) -> List<Node> fails Refusal {
+  var out = List<Node>()
+  for node in nodes {
+    if node is :blank(id) and @resolve(id) == id and @contents.get(id) is some(contents) {
+      @contents[id] = (copy contents).map(content => @spaced(content, before + out, width))
+    }
+
+    if node == :char('\t') and is_line_blank(@unfold(before + out, inside: [])) {
+      out.append(nodes_of(" ".repeat(width)))
+    } else {
+      out.push(node)
+    }
+  }
+
+  out
+}
+
+fn is_line_blank(seen: [Token]) -> Bool {
+  line = seen[(seen.find_last_where(token => token is :char('\n')) else -1) + 1..]
+  line.all(token => token is (:char(' ' | '\t') | :open(_) | :close))
+}
+
 fn laid_out(nodes: [Node], layout: Layout) -> List<Node> {
-  tab = if layout.spaces_per_tab is some(width) { " ".repeat(width) } else { "\t" }
   line_ending = if layout.line_ending is :crlf { "\r\n" } else { "\n" }
   var out = List<Node>()
   for at, node in nodes {
     out.append(match node {
-      :char('\t') => nodes_of(tab)
       :char('\n') if nodes.get(at + 1) == :char('\n') => nodes_of(line_ending)
       :char('\n') => nodes_of(line_ending + layout.indent)
       else => [node]
@@ -213,7 +235,8 @@ data Expected { marked: Text, options: Map<Int, List<Text>> }
 fn predict(steps: [Step], layout: Layout) -> Expected fails Refusal {
   var model = Model {}
   snippet = model.read_snippet(steps)
-  body = model.indented(snippet.body, before: [])
+  var body = model.indented(snippet.body, before: [])
+  if layout.spaces_per_tab is some(width) { body = model.spaced(body, [], width) }
   for id in model.contents.keys() {
     for edit content in model.contents[id] { content = laid_out(content, layout) }
   }
@@ -241,6 +264,13 @@ fn text_of(option: List<Node>) -> Text {
     .join("")
 }
 
+fn expect_as_predicted(snippet: Snippet, steps: [Step], layout: Layout) {
+  expected = predict(steps, layout)
+  buffer = editor.expand(snippet.to_snippet_text(layout))
+  expect buffer.marked.utf8_lossy() == expected.marked
+  expect buffer.options == expected.options
+}
+
 test "random snippets are linked, numbered, laid out and refused as the model says" {
   var built = 0, own_mirrors = 0
   for seed in 0..4000 {
@@ -259,12 +289,22 @@ test "random snippets are linked, numbered, laid out and refused as the model sa
       continue
     }
 
-    expected = predict(steps, layout)
-    buffer = editor.expand(snippet.to_snippet_text(layout))
-    expect buffer.marked.utf8_lossy() == expected.marked
-    expect buffer.options == expected.options
+    expect_as_predicted(snippet, steps, layout)
     built += 1
   }
 
   expect built > 2500 and own_mirrors > 250
+}
+
+test "random snippets that are mostly white space have their tabs replaced as the model says" {
+  var built = 0
+  for seed in 0..2000 {
+    steps = recipes.mostly_white(recipes.draw(u64(seed)))
+    layout = Layout { ..recipes.draw_layout(u64(seed)), spaces_per_tab: 1 + seed % 3 }
+    snippet = recipes.build(steps) catch _ { continue }
+    expect_as_predicted(snippet, steps, layout)
+    built += 1
+  }
+
+  expect built > 1250
 }

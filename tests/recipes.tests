@@ -51,6 +51,22 @@ pub fn draw_layout(seed: u64) -> Layout {
   }
 }
 
+// Turns most of a recipe's characters into tabs, so that a line's white space runs through its
+// stops.
+pub fn mostly_white(steps: [Step]) -> List<Step> {
+  steps.map(step => match step {
+    :text(text) => Step.text(with_tabs(text))
+    :blank(name, default) => Step.blank(name, mostly_white(default))
+    :choice(name, options) => Step.choice(name, options.map(with_tabs))
+    :insert(inner, links) => Step.insert(mostly_white(inner), links)
+    :mirror(_) | :cursor => step
+  })
+}
+
+fn with_tabs(text: Str) -> Text {
+  text.char_list().map(char => if "aé$ \r\n".contains("{char}") { "{char}" } else { "\t" }).join("")
+}
+
 fn draw_snippet(edit rng: Rng, depth: Int) -> (List<Step>, Names) {
   var names = Names {}
   var steps = draw_steps(edit rng, edit names, depth)

@@ -1,5 +1,6 @@
 // Asking for spaces in place of the tabs that start a line.
-import snippets { Layout, Part, Range, Snippet }
+import snippets { Layout, Part, Plain, Range, Snippet }
+import ./recipes
 
 const two_spaces = Layout { spaces_per_tab: 2 }
 
@@ -61,4 +62,40 @@ test "a mirror counts as the first option, even before its own choice" {
     == "$1$\{1| ,  x|}$0"
   expect Snippet([:mirror("a"), :choice("a", ["x", "\t"])]).to_snippet_text(two_spaces)
     == "$1$\{1|x,\t|}$0"
+}
+
+fn is_in_mirror(plain: Plain, at: Int) -> Bool {
+  plain.stops.any(stop => stop.mirrors.any(mirror => mirror.start <= at < mirror.end))
+}
+
+// It's proved that a mirror has its blank's text, so this looks at all the rest.
+test "outside mirrors, asking for spaces changes just the tabs that start a line of the plain text" {
+  var replaced = 0, kept = 0
+  for seed in 0..2000 {
+    snippet = recipes.build(recipes.mostly_white(recipes.draw(u64(seed)))) catch _ { continue }
+    with_tabs = snippet.to_plain(:bytes)
+    var expected = List<u8>(), starts_line = true
+    for at, byte in with_tabs.text.bytes {
+      if byte is not (' ' | '\t') { starts_line = byte == '\n' }
+      if is_in_mirror(with_tabs, at) { continue }
+
+      if byte == '\t' and starts_line {
+        expected.extend("  ")
+        replaced += 1
+      } else {
+        expected.push(byte)
+        if byte == '\t' { kept += 1 }
+      }
+    }
+
+    with_spaces = snippet.to_plain(:bytes, two_spaces)
+    var found = List<u8>()
+    for at, byte in with_spaces.text.bytes {
+      if not is_in_mirror(with_spaces, at) { found.push(byte) }
+    }
+
+    expect found == expected
+  }
+
+  expect replaced > 1000 and kept > 1000
 }
