@@ -4,7 +4,6 @@
 SPEC.md leaves these open. Each has the answer that the package gives today.
 - **Should a circle of defaults be refused when a link drops all of it?** It's accepted, since none of it is in the snippet. A strict reading of SPEC.md would refuse it.
 - **Should it be refused to expose a blank that another link drops?** It's accepted, and if nothing mirrors the blank, its new name is silently gone. A later link to that name fails as unknown.
-- **Should `spaces_per_tab` replace only leading tabs?** It replaces every tab in the snippet, even one inside a string literal.
 
 ## What must always hold
 1. Tab visits stops 1, 2, 3 and so on, with no number skipped.
@@ -14,6 +13,7 @@ SPEC.md leaves these open. Each has the answer that the package gives today.
 5. A default that contains its own mirror is refused, even by way of other blanks or snippets.
 6. My text arrives as I wrote it, apart from indentation, line endings and any tabs that I asked to have replaced. It's never read as a stop.
 7. An editor without snippet support gets the same text and stops as one with it.
+8. Asking for spaces changes only the white space that starts a line, except that mirrors still copy their blanks exactly.
 
 ## Other rules
 - Snippet text is in the dialect of the Language Server Protocol and VS Code. TextMate's backticks mean nothing there, so they aren't escaped. Variables and transforms aren't offered.
@@ -25,6 +25,7 @@ SPEC.md leaves these open. Each has the answer that the package gives today.
 - A line's indentation is its leading spaces and tabs, up to the first other character or stop. What a blank holds doesn't count towards it. The outermost snippet is taken to begin a line, and an inserted one begins wherever it's placed.
 - An empty line isn't indented, unless a stop starts or ends there, or it's the last line of the output.
 - The layout's `indent` is left as it's given, whatever the tab width and the line ending.
+- When an option's tabs are judged, an earlier mirror of that same choice still counts as the first option.
 - When a linked blank gives up its default, the blanks in that default go too, names and all. One that's still mirrored elsewhere stays, and keeps its turn in the visiting order. Its first mirror outside any default becomes its place, or else the first in the earliest default, and it's indented like that line.
 - A blank inside a mirrored default is mirrored there too, and plain text lists that range among its mirrors.
 - A stop in plain text has a name only if the outermost snippet declared or exposed it.

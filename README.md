@@ -64,6 +64,13 @@ a cursor in a default.
 A snippet, default or option of several lines is indented like the line that it's placed on. A mirror
 isn't: it has its blank's text, indentation and all.
 
+`spaces_per_tab` replaces a tab only if nothing but spaces and tabs comes before it on its line, in
+the text as the user first sees it. So a tab in the middle of a line of code stays a tab.
+- The outermost snippet begins a line, and the layout's `indent` plays no part.
+- A blank or a mirror counts as the text that it starts out with, and a choice as its first option.
+- A default is judged at its blank's own place, and an option as if it had been chosen. A mirror
+  copies its blank, tabs and all.
+
 ## What's proved
 These hold for every call that ends without a panic, with any parts and any layout.
 
@@ -105,6 +112,6 @@ There's no set limit. A million blanks with a mirror each take about 1.5 s and 8
 - Defaults nested 100,000 deep work. By 150,000 the stack overflows, which is a panic, and may only
   come when the snippet is written out. So does a chain of a million that each mirror the next.
 - Plain text spells out every mirror, so a chain of defaults that each mirror the last one twice
-  doubles it at each link. Snippet text stays short.
+  doubles it at each link. Snippet text stays short and quick, with any layout.
 - An inserted snippet is copied, so pass a long list of parts in one call. Adding 10,000 rows one at
   a time, each in a new snippet around the last, takes over 10 s.

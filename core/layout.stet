@@ -4,6 +4,7 @@
 part proofs/layout
 
 import ./lines { Indenter }
+import ./tabs { Expander }
 import ./template { Blank, Piece, Template, have_same_blanks, have_same_stops }
 
 pub type TabWidth = Int where it >= 1
@@ -13,13 +14,14 @@ pub data Layout {
   // What to put before each line but the first. This is usually how the user's line is indented.
   // An editor that expands snippet text does that by itself.
   indent: Text = "",
-  // If this is given, each of the snippet's tabs becomes that many spaces.
+  // If this is given, a tab becomes that many spaces where only spaces and tabs come before it on
+  // its line, in the text that the user first sees. `indent` doesn't count, and isn't changed.
   spaces_per_tab: TabWidth? = none,
   line_ending: LineEnding = :lf,
 }
 
 // `fitted` has all of the template's blanks, and each is laid out when its place is reached.
-type Fitter { spaces_per_tab: TabWidth?, indenter: Indenter, fitted: List<Blank> }
+type Fitter { expander: Expander?, indenter: Indenter, fitted: List<Blank> }
 
 // A blank is laid out at its own place and nowhere else, so its mirrors still match it. The result
 // has no edges, and its texts neither touch nor are empty.
@@ -29,7 +31,7 @@ pub fn apply(layout: Layout, template: Template) -> Template {
   claim if template.reaches_all() { result.reaches_all() }
 
   var fitter = Fitter {
-    spaces_per_tab: layout.spaces_per_tab,
+    expander: layout.spaces_per_tab.map(width => Expander(width, template.blanks)),
     indenter: Indenter(layout.indent, if layout.line_ending is :crlf { "\r\n" } else { "\n" }),
     fitted: template.blanks,
   }
@@ -68,6 +70,8 @@ fn Fitter.fit_pieces(edit self, pieces: [Piece], blanks: [Blank]) -> List<Piece>
         if piece is :blank(_) { @fit_blank(index, blanks) } else { @indenter.pass_stop() }
       }
     }
+
+    if edit @expander is some(expander) { expander.pass(piece) }
   }
 
   @end_text(text, edit out)
@@ -95,8 +99,8 @@ fn Fitter.fit_option(edit self, option: Str) -> Text {
 }
 
 fn Fitter.write(edit self, text: Str, edit out: Text) {
-  if @spaces_per_tab is some(width) and text.has('\t') {
-    @indenter.write(text.replace("\t", " ".repeat(width)), edit out)
+  if @expander is some(expander) and text.has('\t') {
+    @indenter.write(expander.expanded(text), edit out)
   } else {
     @indenter.write(text, edit out)
   }

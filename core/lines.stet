@@ -1,6 +1,6 @@
 // Line breaks and indentation. Inside a template, every line break is a line feed.
 
-const indenting = ascii_set(" \t")
+pub const indenting = ascii_set(" \t")
 
 // An empty line's indentation is held back until there's something to put after it.
 type Progress = empty | in_indent | past_indent

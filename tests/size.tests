@@ -1,5 +1,5 @@
 // Snippets far larger than anyone would type, which a program might still generate.
-import snippets { Part, Snippet }
+import snippets { Layout, Part, Snippet }
 
 test "a snippet can hold 20,000 others, each linked to it" {
   row = Snippet([:blank("table", ""), :text(".\n"), :blank("column", "c")])
@@ -39,4 +39,23 @@ test "defaults nested 2,000 deep can each add to the indentation" {
 
   indent = " ".repeat(2000)
   expect Snippet(parts).to_plain(:bytes).text == "{indent}a\n{indent}b"
+}
+
+test "a tab after a doubling chain of mirrors is judged without writing the chain out" {
+  (first, tab) = each(("x", "\t"), (" ", "  "), ("", "  "), ("x\n", "  "))
+  var parts: List<Part> = [:mirror("200"), :text("\t."), :blank("0", first)]
+  for link in 1..=200 {
+    parts.push(:nested("{link}", [:mirror("{link - 1}"), :mirror("{link - 1}")]))
+  }
+
+  text =
+    Snippet(parts).to_snippet_text(Layout { indent: " ", spaces_per_tab: 2, line_ending: :crlf })
+  expect text.starts_with("$201{tab}.") and text.ends_with("$\{201:$200$200}$0")
+}
+
+test "a tab can come after a chain of 200,000 mirrors" {
+  var parts: List<Part> = [:mirror("200000"), :text("\t."), :blank("0", "")]
+  for link in 1..=200_000 { parts.push(:nested("{link}", [:mirror("{link - 1}")])) }
+
+  expect Snippet(parts).to_snippet_text(Layout { spaces_per_tab: 2 }).starts_with("$200001  .")
 }
