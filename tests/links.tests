@@ -16,6 +16,17 @@ fn assignment() -> Snippet {
   ])
 }
 
+// The blank "arg" is inside the default of "call", and has no mirror.
+fn call() -> Snippet {
+  Snippet([:nested("call", [:text("f("), :blank("arg", "x"), :text(")")])])
+}
+
+// Returns what the author is told, if the parts are refused.
+fn refusal(parts: [Part]) -> Text? {
+  _ = Snippet(parts) catch problem { return "{problem}" }
+  none
+}
+
 test "a linked blank and its mirrors repeat the outer blank, and leave no gap" {
   outer = Snippet([
     :insert_linked(tag(), [:mirror(inner: "name", outer: "kind")]),
@@ -90,12 +101,13 @@ test "that failure names a blank that the outer author knows" {
   ]) fails :contains_own_mirror("a")
 }
 
-test "a circle is refused unless it goes with a default that's given up" {
+test "a circle is refused even if it goes with a default that's given up" {
   inner = Snippet([:nested("outer", [:nested("middle", [:blank("leaf", "")])])])
   circle: List<Link> = [:expose("middle", "b"), :mirror("leaf", "b")]
   dropping = Part.insert_linked(inner, circle + [Link.mirror("outer", "a")])
   expect Snippet([:insert_linked(inner, circle)]) fails :contains_own_mirror("b")
-  expect Snippet([:blank("a", "x"), dropping]).to_snippet_text() == `${1:x}$1$0`
+  expect refusal([:blank("a", "x"), dropping])
+    == `the exposed blank "b" is in a default that is given up`
   expect Snippet([:blank("a", "x"), dropping, :mirror("b")]) fails :contains_own_mirror("b")
 }
 
@@ -111,4 +123,39 @@ test "a blank that moves into a later default keeps its turn, and prefers a plac
   expect Snippet([:blank("a", ""), :insert_linked(Snippet(parts + [Part.mirror("item")]), links)])
       .to_snippet_text()
     == `$1$1${3:get_$2}${2:x}$0`
+}
+
+fn linked_call(links: List<Link>) -> List<Part> {
+  [:blank("v", "1"), :text(" "), :insert_linked(call(), [Link.mirror("call", "v")] + links)]
+}
+
+test "exposing a blank in a default that's given up is refused, unless a mirror saves it" {
+  exposing = linked_call([:expose("arg", "p")])
+  expect refusal(exposing) == `the exposed blank "p" is in a default that is given up`
+  expect Snippet(exposing + [Part.text(" "), Part.mirror("p")]).to_snippet_text()
+    == `${1:1} $1 ${2:x}$0`
+  expect Snippet(linked_call([])).to_snippet_text() == `${1:1} $1$0`
+}
+
+test "the inner snippet's own mirror saves an exposed blank, unless that's dropped too" {
+  links: List<Link> = [:expose("item", "p"), :mirror("value", "v")]
+  saved = Snippet([:blank("v", ""), :insert_linked(assignment(), links)])
+  expect saved.to_plain(:bytes).stops.map(stop => stop.name) == ["v", "p", none]
+
+  inner = Snippet([:nested("value", [:blank("item", "x"), :mirror("item")])])
+  expect refusal([:blank("v", ""), :insert_linked(inner, links)])
+    == `the exposed blank "p" is in a default that is given up`
+}
+
+test "a blank that a snippet further in exposed can be dropped, unless it's exposed again" {
+  middle = Snippet([:insert_linked(call(), [:expose("call", "c"), :expose("arg", "a")])])
+  expect Snippet([:blank("v", "1"), :insert_linked(middle, [:mirror("c", "v")])]).to_snippet_text()
+    == `${1:1}$1$0`
+  expect refusal([:blank("v", "1"), :insert_linked(middle, [:mirror("c", "v"), :expose("a", "p")])])
+    == `the exposed blank "p" is in a default that is given up`
+}
+
+test "a circle that stays in the snippet is reported before a dropped blank" {
+  circle = Part.nested("a", [:mirror("a")])
+  expect Snippet(linked_call([:expose("arg", "p")]) + [circle]) fails :contains_own_mirror("a")
 }
