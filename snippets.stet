@@ -90,6 +90,9 @@ pub fn Snippet.new(parts: [Part]) -> Snippet fails Problem {
   // Two places share a stop only if a mirror or a link asked for that, and then they always do.
   claim if succeeds { outline.is_followed_by(outline.of(parts), result.template) }
 
+  // Every name that the parts declare or expose is the name of a stop.
+  claim if succeeds { outline.has_every_name(outline.of(parts), result.template) }
+
   // Parts are refused only for a problem that they really have, and such a problem isn't missed.
   claim if fails Problem(problem) { refusals.has_problem(parts, problem) }
   claim if succeeds { refusals.are_acceptable(parts) }

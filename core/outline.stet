@@ -29,6 +29,12 @@ pub spec fn is_followed_by(asked: Outline, made: Template) -> Bool {
   }
 }
 
+pub spec fn has_every_name(asked: Outline, made: Template) -> Bool {
+  every slot in asked.slots {
+    if slot.role is :named(name) { any blank in made.blanks { blank.name == name } }
+  }
+}
+
 // `origins` has the slot that each of the template's blanks came from.
 pub spec fn is_traced_by(asked: Outline, made: Template, origins: [Size]) -> Bool {
   (before, after) = around_cursor(asked.row)

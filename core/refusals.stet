@@ -15,11 +15,8 @@ pub spec fn has_problem(parts: [Part], problem: Problem) -> Bool {
   }
 }
 
-// This leaves out circles, since one does no harm in a default that a link drops.
 pub spec fn are_acceptable(parts: [Part]) -> Bool {
-  every problem: Problem {
-    problem is :contains_own_mirror(_) or not has_problem(parts, problem)
-  }
+  every problem: Problem { not has_problem(parts, problem) }
 }
 
 pub spec fn times_named(slots: [Slot], name: Text) -> Int {

@@ -9,7 +9,7 @@ import ./recipes { Step }
 // An inserted snippet's start and its line breaks have its number. Any other break is a `char`.
 type Node = char(Char) | blank(Text) | mirror(Text) | start(Int) | line_break(Int)
 type Token = char(Char) | open(Text) | close
-type Refusal = own_mirror | link_to_nothing
+type Refusal = own_mirror | link_to_nothing | names_lost(List<Text>)
 
 type Model {
   snippet_count: Int = 0,
@@ -24,6 +24,7 @@ type Reading {
   number: Int,
   order: List<Text> = [],
   cursors: List<Text> = [],
+  exposed: List<Text> = [],
   has_bad_link: Bool = false,
 }
 
@@ -37,6 +38,9 @@ fn Model.read_snippet(edit self, steps: [Step]) -> Finished fails Refusal {
   // A link is refused only now, since the snippets after it were built before this one.
   if reading.has_bad_link { fail :link_to_nothing }
   tokens = @unfold(body, inside: [])
+  lost = reading.exposed.filter(name => not tokens.has(:open(@resolve("{reading.number}/{name}"))))
+  if not lost.is_empty() { fail :names_lost(lost) }
+
   @give_places(edit body, reading.order.filter(id => tokens.has(:open(id))))
 
   has_own = steps.any(step => step is :cursor)
@@ -64,6 +68,10 @@ fn Model.read(edit self, steps: [Step], edit reading: Reading, in_default: Bool)
       :insert(inner_steps, links) => {
         inner = @read_snippet(inner_steps)
         @link(inner, here, links) catch _ { reading.has_bad_link = true }
+        for link in links {
+          if link is :expose(_, name) { reading.exposed.push(name) }
+        }
+
         if not inner.body.is_empty() { nodes.push(:start(inner.number)) }
         for node in inner.body {
           nodes.push(if node == :char('\n') { :line_break(inner.number) } else { node })
