@@ -1,19 +1,16 @@
 # Notes
 
-## Open questions
-SPEC.md leaves these open. Each has the answer that the package gives today.
-- **Should a circle of defaults be refused when a link drops all of it?** It's accepted, since none of it is in the snippet. A strict reading of SPEC.md would refuse it.
-- **Should it be refused to expose a blank that another link drops?** It's accepted, and if nothing mirrors the blank, its new name is silently gone. A later link to that name fails as unknown.
-
 ## What must always hold
 1. Tab visits stops 1, 2, 3 and so on, with no number skipped.
 2. The cursor ends up in exactly one place.
 3. Typing in one snippet's blank never changes another snippet's, unless I linked them.
 4. A blank and its mirrors start out with the same text, wherever they stand and however they're indented.
-5. A default that contains its own mirror is refused, even by way of other blanks or snippets.
+5. A default that contains its own mirror is refused, even by way of other blanks or snippets, and even if a link drops all of that circle.
 6. My text arrives as I wrote it, apart from indentation, line endings and any tabs that I asked to have replaced. It's never read as a stop.
 7. An editor without snippet support gets the same text and stops as one with it.
 8. Asking for spaces changes only the white space that starts a line, except that mirrors still copy their blanks exactly.
+9. If my parts are accepted, every name that they declare or expose is the name of a stop.
+10. Parts are refused only for a problem that they really have.
 
 ## Other rules
 - Snippet text is in the dialect of the Language Server Protocol and VS Code. TextMate's backticks mean nothing there, so they aren't escaped. Variables and transforms aren't offered.
@@ -26,6 +23,7 @@ SPEC.md leaves these open. Each has the answer that the package gives today.
 - An empty line isn't indented, unless a stop starts or ends there, or it's the last line of the output.
 - The layout's `indent` is left as it's given, whatever the tab width and the line ending.
 - When an option's tabs are judged, an earlier mirror of that same choice still counts as the first option.
-- When a linked blank gives up its default, the blanks in that default go too, names and all. One that's still mirrored elsewhere stays, and keeps its turn in the visiting order. Its first mirror outside any default becomes its place, or else the first in the earliest default, and it's indented like that line.
+- When a linked blank gives up its default, the blanks in that default go too. One that's still mirrored elsewhere stays, and keeps its turn in the visiting order. Its first mirror outside any default becomes its place, or else the first in the earliest default, and it's indented like that line.
+- Parts that have a circle and also expose a dropped blank are refused for the circle, unless that's dropped too.
 - A blank inside a mirrored default is mirrored there too, and plain text lists that range among its mirrors.
 - A stop in plain text has a name only if the outermost snippet declared or exposed it.

@@ -54,6 +54,10 @@ the last such cursor outside any default is the final one.
 default that contains its own mirror, a choice with no options or an empty one, a second cursor, or
 a cursor in a default.
 
+It also fails, with `:exposed_blank_dropped(outer)`, if it exposes a blank in a default that's given
+up, and no mirror of that blank is left in the snippet. A blank that these parts don't expose is
+dropped without complaint, even if a snippet further in exposed it.
+
 - `to_snippet_text()` returns the snippet text.
 - `to_plain(unit)` returns the `text`, its `stops` in visiting order, and the `cursor`. A stop has a
   `number`, `name`, `range`, `mirrors` and `options`. Positions count `:bytes`, `:utf16` units or
@@ -78,9 +82,12 @@ These hold for every call that ends without a panic, with any parts and any layo
 - Two places share a stop just if a mirror or a link asked for that. So blanks of different snippets
   are never linked by having the same name, or by coming from the same snippet.
 - Blanks are put in visiting order, and the final cursor is chosen, as described above.
-- No default in the snippet contains its own mirror, even by way of other blanks or links.
+- No default in the snippet contains its own mirror, even by way of other blanks or links. A
+  circle through a blank that the parts declare or expose is refused even if a link drops it.
+- Every name that accepted parts declare or expose is the name of a stop.
 - Parts with any of the other problems above are refused.
-- Parts are refused only for a problem that they really have, by a name that's at fault.
+- Parts are refused only for a problem that they really have, by a name that's at fault. A blank
+  that's reported as dropped has no place in the text. That it's always an exposed one is only tested.
 
 Those are about the snippet as it's stored. That each output then writes every stop at its right
 place is only tested.

@@ -59,6 +59,7 @@ pub type Problem =
   | empty_option(Text)
   | second_cursor
   | cursor_in_default
+  | exposed_blank_dropped(Text)
 
 Problem is Shown {
   fn text(self) -> Text {
@@ -72,6 +73,8 @@ Problem is Shown {
       :empty_option(name) => "the choice \"{name}\" has an empty option"
       :second_cursor => "a snippet can mark only one final cursor"
       :cursor_in_default => "the final cursor can't be inside a default"
+      :exposed_blank_dropped(name) =>
+        "the exposed blank \"{name}\" is in a default that is given up"
     }
   }
 }

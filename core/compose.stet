@@ -1,6 +1,6 @@
 // Turns an author's parts into a template.
 
-part proofs/compose, proofs/compose_links, proofs/compose_refusals
+part proofs/compose, proofs/compose_drops, proofs/compose_links, proofs/compose_refusals
 
 import ../snippets { Link, Part, Problem }
 import ./cycles
@@ -40,6 +40,7 @@ pub fn compose(parts: [Part]) -> Template fails Problem {
 
   claim if succeeds { have_distinct_names(result.blanks) }
   claim if succeeds { outline.is_followed_by(outline.of(parts), result) }
+  claim if succeeds { outline.has_every_name(outline.of(parts), result) }
   claim if succeeds { refusals.are_acceptable(parts) }
   claim if fails Problem(problem) { refusals.has_problem(parts, problem) }
 
@@ -47,7 +48,8 @@ pub fn compose(parts: [Part]) -> Template fails Problem {
   draft.add_all(parts, edit body)
   proof names_are_single(draft, outline.of(parts).slots)
 
-  (template, origins) = draft.finish(body, proof_only(outline.of(parts)))
+  spec drafted = draft
+  (template, lost_name, origins) = draft.finish(body, proof_only(outline.of(parts)))
   if cycles.find(template.blanks) is some(cycle) {
     proof circle_is_real(cycle, template, outline.of(parts), origins)
 
@@ -56,20 +58,31 @@ pub fn compose(parts: [Part]) -> Template fails Problem {
     fail :contains_own_mirror(names.first() else panic("a cycle has a named blank"))
   }
 
+  if lost_name is some(name) {
+    proof drop_is_real(name, drafted, template, outline.of(parts), origins)
+
+    // Only an inserted snippet's defaults are given up, so it took a link to name a blank in one.
+    fail :exposed_blank_dropped(name)
+  }
+
   proof orphans.all_are_reached(template)
+  proof nothing_is_missed(drafted, template, outline.of(parts), origins)
   template
 }
 
-// Returns the template, and the index that each of its blanks had in the draft.
+// Returns the template, a name that was dropped from it if there is one, and the index that each of
+// its blanks had in the draft.
 fn Draft.finish(
   take self,
   take body: Run,
   asked: ProofOnly<Outline>,
-) -> (Template, ProofOnly<List<Size>>) fails Problem {
+) -> (Template, Text?, ProofOnly<List<Size>>) fails Problem {
   proved require @holds(asked.slots) and body.is_valid() and body.row() == asked.row
   claim if succeeds {
-    numbering.is_rising(result.1) and outline.is_traced_by(asked, result.0, result.1)
+    numbering.is_rising(result.2) and outline.is_traced_by(asked, result.0, result.2)
   }
+
+  claim if succeeds { numbering.is_lost_name(result.1, old @blanks, result.2) }
 
   claim if succeeds {
     every name: Text { not refusals.is_unknown(asked.slots, name) }
@@ -88,10 +101,10 @@ fn Draft.finish(
   spec drafted = template
   resolve_mirrors(edit template, @stand_ins, @names)
   spec resolved = template
-  origins = numbering.close_gaps(edit template)
+  (lost_name, origins) = numbering.close_gaps(edit template)
   orphans.rehome(edit template)
   proof outline_is_traced(template, resolved, drafted, draft, asked, origins)
-  (template, origins)
+  (template, lost_name, origins)
 }
 
 fn resolve_mirrors(edit template: Template, stand_ins: Map<Size, Text>, names: Map<Text, Size>)

@@ -5,9 +5,10 @@ part proofs/numbering
 import ./template { Blank, Piece, Template }
 
 // Drops the blanks that appear nowhere in the snippet's text, and renumbers the rest in order.
-// Returns the index that each one had.
-pub fn close_gaps(edit template: Template) -> ProofOnly<List<Size>> {
-  claim is_rising(result) and is_kept_from(template, old template, result)
+// Returns the name of a dropped blank if any has one, and the index that each of the rest had.
+pub fn close_gaps(edit template: Template) -> (Text?, ProofOnly<List<Size>>) {
+  claim is_rising(result.1) and is_kept_from(template, old template, result.1)
+  claim is_lost_name(result.0, old template.blanks, result.1)
   claim template.is_in_range()
   claim every index in 0..template.blanks.size { template.shows(index) }
 
@@ -15,6 +16,7 @@ pub fn close_gaps(edit template: Template) -> ProofOnly<List<Size>> {
   indexes = new_indexes(is_shown)
 
   var kept = List<Blank>()
+  var lost_name: Text? = none
   spec var origins = List<Size>()
   for index, blank in take replace(edit template.blanks, []) {
     invariant kept.size == is_shown[..index].count(keep => keep)
@@ -25,6 +27,8 @@ pub fn close_gaps(edit template: Template) -> ProofOnly<List<Size>> {
     if is_shown[index] {
       kept.push(blank)
       spec origins += [index]
+    } else if lost_name is none {
+      lost_name = blank.name
     }
   }
 
@@ -32,7 +36,7 @@ pub fn close_gaps(edit template: Template) -> ProofOnly<List<Size>> {
   template.blanks = kept
   renumber(edit template, indexes)
   proof gaps_are_closed(template, old template, chosen, is_shown, indexes, origins)
-  proof_only(origins)
+  (lost_name, proof_only(origins))
 }
 
 fn renumber(edit template: Template, indexes: [Size]) {
@@ -45,6 +49,16 @@ fn renumber(edit template: Template, indexes: [Size]) {
 pub spec fn is_rising(origins: [Size]) -> Bool {
   every later in 0..origins.size {
     every earlier in 0..later { origins[earlier] < origins[later] }
+  }
+}
+
+// Says whether this is the name of a blank that isn't at `origins`, or none if no such blank has
+// one.
+pub spec fn is_lost_name(name: Text?, blanks: [Blank], origins: [Size]) -> Bool {
+  if name is none {
+    every index, blank in blanks { blank.name is none or origins.has(index) }
+  } else {
+    any index, blank in blanks { blank.name == name and not origins.has(index) }
   }
 }
 

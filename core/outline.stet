@@ -31,7 +31,9 @@ pub spec fn is_followed_by(asked: Outline, made: Template) -> Bool {
 
 pub spec fn has_every_name(asked: Outline, made: Template) -> Bool {
   every slot in asked.slots {
-    if slot.role is :named(name) { any blank in made.blanks { blank.name == name } }
+    if slot.role is :named(name) {
+      any blank in made.blanks { blank.name == name }
+    }
   }
 }
 

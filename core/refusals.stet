@@ -1,7 +1,7 @@
 // What each refusal means, in terms of the author's parts. Only claims use this.
 
 import ../snippets { Link, Part, Problem }
-import ./outline { Slot }
+import ./outline { Outline, Slot }
 import ./template { Blank }
 
 pub spec fn has_problem(parts: [Part], problem: Problem) -> Bool {
@@ -10,6 +10,7 @@ pub spec fn has_problem(parts: [Part], problem: Problem) -> Bool {
     :duplicate_name(name) => times_named(slots, name) > 1
     :unknown_name(name) => is_unknown(slots, name)
     :contains_own_mirror(name) => is_on_circle(slots, name)
+    :exposed_blank_dropped(name) => is_dropped(outline.of(parts), name)
     :second_cursor => cursor_count(parts) > 1
     else => any part in parts { has_flaw(part, problem, in_default: false) }
   }
@@ -38,14 +39,33 @@ pub spec fn is_on_circle(slots: [Slot], name: Text) -> Bool {
 
 // Says whether the default of each of these slots shows the next, and the last shows the first.
 pub spec fn is_circle(walk: [Size], slots: [Slot]) -> Bool {
-  walk.size > 0
-    and shows(slots, walk[walk.size - 1], walk[0])
-    and every at in 1..walk.size { shows(slots, walk[at - 1], walk[at]) }
+  walk.size > 0 and shows(slots, walk[walk.size - 1], walk[0]) and is_chain(walk, slots)
+}
+
+pub spec fn is_chain(walk: [Size], slots: [Slot]) -> Bool {
+  every at in 1..walk.size { shows(slots, walk[at - 1], walk[at]) }
 }
 
 pub spec fn shows(slots: [Slot], outer: Int, inner: Int) -> Bool {
   slots.get(outer) is some(slot)
     and any index in slot.inside { outline.source(index, slots) == inner }
+}
+
+// Says whether a blank of this name is nowhere in the text, even as a mirror.
+pub spec fn is_dropped(asked: Outline, name: Text) -> Bool {
+  any index, slot in asked.slots { slot.role == :named(name) and not is_in_text(asked, index) }
+}
+
+pub spec fn is_in_text(asked: Outline, index: Int) -> Bool {
+  any walk: List<Size> { is_way_in(walk, asked) and walk[walk.size - 1] == index }
+}
+
+// Says whether the body shows the first of these slots, and the default of each shows the next.
+pub spec fn is_way_in(walk: [Size], asked: Outline) -> Bool {
+  (before, after) = outline.around_cursor(asked.row)
+  walk.size > 0
+    and is_chain(walk, asked.slots)
+    and any index in before + after { outline.source(index, asked.slots) == walk[0] }
 }
 
 // These are the problems that one part can have by itself.

@@ -147,6 +147,11 @@ test "the inner snippet's own mirror saves an exposed blank, unless that's dropp
     == `the exposed blank "p" is in a default that is given up`
 }
 
+test "a blank can give up its default to mirror a blank that was in it" {
+  unwrapped = Snippet([:insert_linked(call(), [:mirror("call", "p"), :expose("arg", "p")])])
+  expect unwrapped.to_snippet_text() == `${1:x}$0`
+}
+
 test "a blank that a snippet further in exposed can be dropped, unless it's exposed again" {
   middle = Snippet([:insert_linked(call(), [:expose("call", "c"), :expose("arg", "a")])])
   expect Snippet([:blank("v", "1"), :insert_linked(middle, [:mirror("c", "v")])]).to_snippet_text()

@@ -279,8 +279,13 @@ fn expect_as_predicted(snippet: Snippet, steps: [Step], layout: Layout) {
   expect buffer.options == expected.options
 }
 
+fn names_lost(steps: [Step]) -> List<Text> {
+  _ = predict(steps, Layout {}) catch :names_lost(names) { return names }
+  []
+}
+
 test "random snippets are linked, numbered, laid out and refused as the model says" {
-  var built = 0, own_mirrors = 0
+  var built = 0, own_mirrors = 0, lost_names = 0
   for seed in 0..4000 {
     steps = recipes.draw(u64(seed))
     layout = recipes.draw_layout(u64(seed))
@@ -291,6 +296,10 @@ test "random snippets are linked, numbered, laid out and refused as the model sa
           own_mirrors += 1
         }
         :unknown_inner_name(_) => expect predict(steps, layout) fails :link_to_nothing
+        :exposed_blank_dropped(name) => {
+          expect names_lost(steps).has(name)
+          lost_names += 1
+        }
         else => panic("seed {seed}: {problem}")
       }
 
@@ -301,7 +310,7 @@ test "random snippets are linked, numbered, laid out and refused as the model sa
     built += 1
   }
 
-  expect built > 2500 and own_mirrors > 250
+  expect built > 2500 and own_mirrors > 250 and lost_names > 5
 }
 
 test "random snippets that are mostly white space have their tabs replaced as the model says" {

@@ -51,8 +51,7 @@ pub fn draw_layout(seed: u64) -> Layout {
   }
 }
 
-// Turns most of a recipe's characters into tabs, so that a line's white space runs through its
-// stops.
+// Turns most of a recipe's characters into tabs, so that a line's white space runs past stops.
 pub fn mostly_white(steps: [Step]) -> List<Step> {
   steps.map(step => match step {
     :text(text) => Step.text(with_tabs(text))
@@ -102,6 +101,11 @@ fn draw_insert(edit rng: Rng, edit names: Names, depth: Int) -> Step {
       1 => links.push(:expose("{name}", names.fresh()))
       else => {}
     }
+  }
+
+  // The inner snippet has no blank of this name.
+  if rng.below(200) == 0 {
+    links.push(:mirror("{inner_names.declared}", names.pick(edit rng)))
   }
 
   :insert(inner, links)

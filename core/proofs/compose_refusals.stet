@@ -11,7 +11,7 @@ spec fn is_cause(problem: Problem, parts: [Part], slots: [Slot], draft: Draft, r
   match problem {
     :duplicate_name(name) => is_clash(name, slots, draft)
     :second_cursor => not run.is_default and Int(run.cursor is :own(_)) + cursor_count(parts) > 1
-    :unknown_name(_) | :contains_own_mirror(_) => false
+    :unknown_name(_) | :contains_own_mirror(_) | :exposed_blank_dropped(_) => false
     else => any part in parts { refusals.has_flaw(part, problem, run.is_default) }
   }
 }
