@@ -24,6 +24,7 @@ pub fn rehome(edit template: Template) {
       if has { template.has_piece(:blank(index)) }
     }
 
+    // Each mirror that has been passed has a blank with a place.
     invariant have_places(template.before, has_place) and have_places(template.after, has_place)
     invariant every done in 0..at { have_places(template.blanks[done].pieces(), has_place) }
 

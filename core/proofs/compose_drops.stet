@@ -3,12 +3,6 @@
 
 part of compose
 
-proof fn stops_have_pieces(pieces: [Piece]) {
-  claim every stop in stops_in(pieces) {
-    any piece in pieces { piece.index() is some(index) and index == stop }
-  }
-}
-
 // Whatever a kept slot shows is kept too, and the template shows it there.
 proof fn step_is_kept(outer: Size, inner: Size, made: Template, asked: Outline, origins: [Size]) {
   require outline.is_traced_by(asked, made, origins), outer < origins.size
@@ -16,8 +10,6 @@ proof fn step_is_kept(outer: Size, inner: Size, made: Template, asked: Outline, 
   claim any at in 0..made.blanks.size {
     origins[at] == inner and cycles.shows(made.blanks, outer, at)
   }
-
-  stops_have_pieces(made.blanks[outer].pieces())
 }
 
 proof fn chain_is_kept(walk: [Size], made: Template, asked: Outline, origins: [Size]) {
@@ -26,6 +18,7 @@ proof fn chain_is_kept(walk: [Size], made: Template, asked: Outline, origins: [S
   claim every index in walk { origins.has(index) }
 
   if walk.size > 1 and origins.find(walk[0]) is some(outer) {
+    // The second slot is kept, so the same goes for the chain that starts there.
     step_is_kept(outer, walk[1], made, asked, origins)
     chain_is_kept(walk[1..], made, asked, origins)
   }
@@ -50,7 +43,7 @@ proof fn way_in_is_real(walk: List<Size>, made: Template, asked: Outline, origin
   claim origins.get(walk[walk.size - 1]) is some(origin) and refusals.is_in_text(asked, origin)
 
   template.stops_are_listed(made.before)
-  template.stops_are_listed(made.after)
+  template.stops_are_listed(made.after)  // The walk may start on either side of the cursor.
   prove every index in walk { index < origins.size }
   prove every at in 1..walk.size {
     refusals.shows(asked.slots, origins[walk[at - 1]], origins[walk[at]])

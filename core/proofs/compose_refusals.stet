@@ -57,11 +57,6 @@ spec fn is_settled(links: [Link], count: Int, name: Text?) -> Bool {
   role is :private or role == outline.role_under(links, name)
 }
 
-proof fn first_link_counts(links: [Link], count: Int, name: Text?) {
-  require 0 <= count <= links.size
-  claim is_settled(links, count, name)
-}
-
 // The links before this one have given a role to just the blanks that they name, and for good.
 proof fn roles_so_far(links: [Link], at: Size) {
   require at < links.size
@@ -72,8 +67,6 @@ proof fn roles_so_far(links: [Link], at: Size) {
 
   claim every name: Text? {
     is_settled(links, at, name) and is_settled(links, at + 1, name)
-  } by {
-    first_link_counts(links, at, name)
   }
 }
 

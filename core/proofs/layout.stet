@@ -14,7 +14,7 @@ proof fn way_in_is_kept(walk: [Size], new: Template, was: Template) {
 
   // The walk starts on one side of the cursor, and each later step is in the default before it.
   stops_are_shared(new.before, was.before)
-  stops_are_shared(new.after, was.after)
+  stops_are_shared(new.after, was.after)  // This is the other side.
   prove every at in 1..walk.size { new.blanks[walk[at - 1]].pieces().has(:blank(walk[at])) } by {
     stops_are_shared(new.blanks[walk[at - 1]].pieces(), was.blanks[walk[at - 1]].pieces())
   }

@@ -82,6 +82,7 @@ proof fn gaps_are_closed(
   claim is_kept_from(new, was, origins)
   claim every index in 0..new.blanks.size { new.shows(index) }
 
+  // Each new number before the cursor leads back to its old one.
   numbers_lead_back(new.before, was.before, indexes, origins)
 
   // The same goes for what follows the cursor.
@@ -99,11 +100,12 @@ proof fn gaps_are_closed(
       if show(kept[at].pieces(), index) { is_called_for(index, is_shown, was) }
     }
 
+    // So their numbers lead back as well.
     numbers_lead_back(blank.pieces(), kept[at].pieces(), indexes, origins)
   }
 
   // A blank was kept only because some piece that remains called for it.
   prove every index in 0..new.blanks.size { new.shows(index) } by {
-    prove is_called_for(origins[index], is_shown, was)
+    prove is_called_for(origins[index], is_shown, was)  // That piece had its old index.
   }
 }
