@@ -87,7 +87,8 @@ These hold for every call that ends without a panic, with any parts and any layo
 - Every name that accepted parts declare or expose is the name of a stop.
 - Parts with any of the other problems above are refused.
 - Parts are refused only for a problem that they really have, by a name that's at fault. A blank
-  that's reported as dropped has no place in the text. That it's always an exposed one is only tested.
+  that's reported as dropped has no place in the text. That it's always an exposed one is only
+  tested.
 
 Those are about the snippet as it's stored. That each output then writes every stop at its right
 place is only tested.

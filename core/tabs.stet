@@ -27,7 +27,8 @@ pub fn Expander.expanded(self, text: Str) -> Text {
     if not is_first { out.push('\n') }
     rest = if is_first and not @is_line_blank { line } else { line.trim_start_chars(indenting) }
     for byte in line.bytes[..line.size - rest.size] {
-      if byte == '\t' { out.add(" ".repeat(@width)) } else { out.push(' ') }
+      spaces = if byte == '\t' { @width } else { 1 }
+      for _ in 0..spaces { out.push(' ') }
     }
 
     out.add(rest)
