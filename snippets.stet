@@ -40,6 +40,9 @@ pub type Part =
   | insert(Snippet)
   // The same, but some of its blanks are tied to names in this snippet.
   | insert_linked(Snippet, List<Link>)
+  // A value that the editor knows, such as TM_SELECTED_TEXT. If that's missing or empty, it shows
+  // the fallback, which can hold only text and variables. It isn't a stop.
+  | variable(name: Text, fallback: List<Part>)
 
 // Ties a blank of an inserted snippet, by its `inner` name, to a name in the `outer` snippet.
 pub type Link =
@@ -60,6 +63,8 @@ pub type Problem =
   | second_cursor
   | cursor_in_default
   | exposed_blank_dropped(Text)
+  | unknown_variable(Text)
+  | invalid_fallback(Text)
 
 Problem is Shown {
   fn text(self) -> Text {
@@ -75,6 +80,8 @@ Problem is Shown {
       :cursor_in_default => "the final cursor can't be inside a default"
       :exposed_blank_dropped(name) =>
         "the exposed blank \"{name}\" is in a default that is given up"
+      :unknown_variable(name) => "no variable is named \"{name}\""
+      :invalid_fallback(name) => "the fallback of \"{name}\" can hold only text and variables"
     }
   }
 }

@@ -10,6 +10,7 @@ import ./orphans
 import ./outline { Mark, Outline, Role, Row, Slot, plain_row }
 import ./refusals { cursor_count, times_named }
 import ./template { Blank, Content, Piece, Template, have_distinct_names, stops_in }
+import ./variables { Name, Segment, Variable }
 
 type Draft {
   // The blanks that have been met so far, in visiting order.
@@ -162,7 +163,33 @@ fn Draft.add(edit self, part: Part, edit run: Run) fails Problem {
     :cursor => run.add_own_cursor(@add_unnamed())
     :insert(snippet) => @insert(snippet.template, [], edit run)
     :insert_linked(snippet, links) => @insert(snippet.template, links, edit run)
+    :variable(name, fallback) => run.add(:variable(Box.of(variable_of(name, fallback))))
   }
+}
+
+fn variable_of(spelling: Str, parts: [Part]) -> Variable fails Problem {
+  // An editor would make a stop of a name that it doesn't know.
+  name = Name.from_spelling(spelling) else fail :unknown_variable(spelling)
+
+  // Texts that touch are joined first, since a CR LF may be divided between them.
+  var fallback = List<Segment>(), text = ""
+  for part in parts {
+    match part {
+      :text(more) => text.add(more)
+      :variable(inner, inner_parts) => {
+        end_text(replace(edit text, ""), edit fallback)
+        fallback.push(:variable(variable_of(inner, inner_parts)))
+      }
+      else => fail :invalid_fallback(spelling)
+    }
+  }
+
+  end_text(text, edit fallback)
+  Variable { name, fallback }
+}
+
+fn end_text(text: Str, edit fallback: List<Segment>) {
+  if not text.is_empty() { fallback.push(:text(lines.with_line_feeds(text))) }
 }
 
 fn Draft.add_blank(edit self, name: Str, parts: [Part], edit run: Run) fails Problem {

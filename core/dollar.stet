@@ -2,8 +2,10 @@
 
 part proofs/dollar, proofs/dollar_stops
 
+import hint
 import ./grammar { Scan, scan, scan_on, settled }
 import ./template { Blank, Piece, Template }
+import ./variables { Variable }
 
 const special_in_text = ascii_set("$}\\")
 
@@ -35,6 +37,7 @@ fn write_pieces(edit out: List<u8>, pieces: [Piece], blanks: [Blank]) {
     spec before = out
     match piece {
       :text(text) => write_text(edit out, text)
+      :variable(variable) => write_variable(edit out, variable)
       :edge(_) => panic("a layout leaves no edges")
       // allow(may-not-terminate): No blank is inside its own default.
       :blank(index) => write_blank(edit out, index, blanks, pieces[at + 1..])
@@ -82,6 +85,23 @@ fn write_choice(edit out: List<u8>, number: Int, options: [Text]) {
   out.push('}')
 }
 
+fn write_variable(edit out: List<u8>, variable: Variable) {
+  out.push('$')
+  out.push('{')
+  out.extend(variable.name.spelling)
+  if not variable.fallback.is_empty() {
+    out.push(':')
+    for segment in variable.fallback {
+      match segment {
+        :text(text) => write_text(edit out, text)
+        :variable(inner) => write_variable(edit out, inner)
+      }
+    }
+  }
+
+  out.push('}')
+}
+
 // Writes a stop with no default. It needs braces if a digit could come next, and join its number.
 fn write_bare_stop(edit out: List<u8>, number: Int, following: [Piece]) {
   proved require is_ready(out, []) and number >= 0
@@ -124,6 +144,8 @@ fn write_text(edit out: List<u8>, text: Text) {
 fn write_escaped(edit out: List<u8>, text: [u8], special: AsciiSet) {
   claim out == old out + escaped(text, special)
 
+  // Inlined, this would take stack at every level of nested defaults.
+  hint.no_inline()
   for byte in text {
     if special.has(byte) { out.push('\\') }
     out.push(byte)

@@ -27,6 +27,28 @@ pub spec fn has_stops_up_to(source: [u8], last: Int) -> Bool {
     and every number in 1..last + 1 { end.stops.has(number) }
 }
 
+// Says whether an editor knows a variable of this name. It would make a stop of any other.
+pub spec fn is_variable(name: [u8]) -> Bool {
+  name == "TM_SELECTED_TEXT".bytes
+    or name == "TM_CURRENT_LINE".bytes
+    or name == "TM_CURRENT_WORD".bytes
+    or name == "TM_LINE_INDEX".bytes
+    or name == "TM_LINE_NUMBER".bytes
+    or name == "TM_FILENAME".bytes
+    or name == "TM_FILENAME_BASE".bytes
+    or name == "TM_DIRECTORY".bytes
+    or name == "TM_FILEPATH".bytes
+    or name == "RELATIVE_FILEPATH".bytes
+    or name == "WORKSPACE_NAME".bytes
+    or name == "CLIPBOARD".bytes
+    or name == "CURRENT_YEAR".bytes
+    or name == "CURRENT_MONTH".bytes
+    or name == "CURRENT_DATE".bytes
+    or name == "LINE_COMMENT".bytes
+    or name == "BLOCK_COMMENT_START".bytes
+    or name == "BLOCK_COMMENT_END".bytes
+}
+
 pub spec fn scan(source: [u8]) -> Scan {
   scan_on(Scan { mode: :text, depth: 0, stops: [] }, source)
 }

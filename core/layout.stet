@@ -6,6 +6,7 @@ part proofs/layout
 import ./lines { Indenter }
 import ./tabs { Expander }
 import ./template { Blank, Piece, Template, have_same_blanks, have_same_stops }
+import ./variables { Segment, Variable }
 
 pub type TabWidth = Int where it >= 1
 pub type LineEnding = lf | crlf
@@ -60,6 +61,10 @@ fn Fitter.fit_pieces(edit self, pieces: [Piece], blanks: [Blank]) -> List<Piece>
 
     match piece {
       :text(literal) => @write(literal, edit text)
+      :variable(variable) => {
+        @end_text(replace(edit text, ""), edit out)
+        out.push(:variable(Box.of(@fit_variable(variable))))
+      }
       :edge(:start) => @indenter.open()
       :edge(:end) => @indenter.close_snippet()
       :blank(index) | :mirror(index) => {
@@ -85,15 +90,32 @@ fn Fitter.fit_blank(edit self, index: Size, blanks: [Blank]) {
   @indenter.open()
   @fitted[index].content = match blanks[index].content {
     :default(pieces) => :default(@fit_pieces(pieces, blanks))
-    :choice(options) => :choice(options.map(option => @fit_option(option)))
+    :choice(options) => :choice(options.map(option => @fit_text(option)))
   }
 
   @indenter.close_blank()
 }
 
-fn Fitter.fit_option(edit self, option: Str) -> Text {
+fn Fitter.fit_variable(edit self, variable: Variable) -> Variable {
+  var fallback = List<Segment>()
+  @indenter.open()
+  for segment in variable.fallback {
+    fallback.push(match segment {
+      :text(text) => :text(@fit_text(text))
+      :variable(inner) => :variable(@fit_variable(inner))
+    })
+
+    if edit @expander is some(expander) { expander.pass_segment(segment) }
+  }
+
+  @indenter.close_blank()
+  Variable { name: variable.name, fallback }
+}
+
+// Lays out an option, or a text in a fallback.
+fn Fitter.fit_text(edit self, literal: Str) -> Text {
   var text = ""
-  @write(option, edit text)
+  @write(literal, edit text)
   @indenter.flush(edit text)
   text
 }

@@ -11,8 +11,8 @@ pub type Indenter {
   // The current line's indentation, and how far that line has got.
   indent: Text,
   progress: Progress = :in_indent,
-  // For each snippet or blank that's open, the size of the indentation that it was placed at. Every
-  // line since then has begun with that, so it's a prefix of `indent`.
+  // For each snippet, blank or variable that's open, the size of the indentation that it was placed
+  // at. Every line since then has begun with that, so it's a prefix of `indent`.
   margins: List<Size>,
 }
 
@@ -52,12 +52,14 @@ pub fn Indenter.flush(edit self, edit out: Text) {
   }
 }
 
-// Begins an inserted snippet or a blank, whose later lines are indented like the current one.
+// Begins an inserted snippet, a blank or a variable, whose later lines are indented like the
+// current one.
 pub fn Indenter.open(edit self) { @margins.push(@indent.size) }
 
 pub fn Indenter.close_snippet(edit self) { _ = @margins.pop() }
 
 // The user may type over a blank, so what it held has no say in the indentation of what follows.
+// A variable is closed in the same way, so that its value has none either.
 pub fn Indenter.close_blank(edit self) {
   @return_to_margin()
   _ = @margins.pop()

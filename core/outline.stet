@@ -86,7 +86,7 @@ pub spec fn of_parts(parts: [Part], count: Int, first: Int) -> Outline {
 
 pub spec fn of_part(part: Part, first: Int) -> Outline {
   match part {
-    :text(_) => Outline { slots: [], row: plain_row([]) }
+    :text(_) | :variable(_, _) => Outline { slots: [], row: plain_row([]) }
     :blank(name, _) | :choice(name, _) => single(:named(name), first, :unmarked)
     :nested(name, default) => around(name, of_parts(default, default.size, first + 1), first)
     :mirror(name) => single(:repeats(name), first, :unmarked)

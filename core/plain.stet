@@ -3,6 +3,7 @@
 part proofs/plain
 
 import ./template { Blank, Piece, Template }
+import ./variables { Variable }
 
 // What a position counts. VS Code, JavaScript and most language clients count UTF-16 code units.
 pub type Unit = bytes | utf16 | code_points
@@ -103,6 +104,7 @@ fn Writer.write_pieces(edit self, pieces: [Piece], blanks: [Blank], in_mirror: B
     spec before = self
     match piece {
       :text(text) => @write_text(text)
+      :variable(variable) => @write_variable(variable)
       :edge(_) => panic("a layout leaves no edges")
       // allow(may-not-terminate): No default contains its own blank, or a mirror of that.
       :blank(index) => @write_blank(index, blanks, is_mirror: in_mirror)
@@ -126,6 +128,12 @@ fn Writer.write_blank(edit self, index: Size, blanks: [Blank], is_mirror: Bool) 
   proof blank_was_added(old self, self, index, blanks)
   range = Range { start, end: @position }
   if is_mirror { @places[index].mirrors.push(range) } else { @places[index].own = range }
+}
+
+fn Writer.write_variable(edit self, variable: Variable) {
+  var text = ""
+  variable.spell_out(edit text)
+  @write_text(text)
 }
 
 fn Writer.write_text(edit self, text: Str) {

@@ -1,6 +1,7 @@
 // What each refusal means, in terms of the author's parts. Only claims use this.
 
 import ../snippets { Link, Part, Problem }
+import ./grammar
 import ./outline { Outline, Slot }
 import ./template { Blank }
 
@@ -77,6 +78,15 @@ pub spec fn has_flaw(part: Part, problem: Problem, in_default: Bool) -> Bool {
     :cursor => problem == :cursor_in_default and in_default
     :nested(_, default) => any inner in default { has_flaw(inner, problem, in_default: true) }
     :insert_linked(snippet, links) => has_bad_link(links, snippet.template.blanks, problem)
+    :variable(name, fallback) => (problem == :unknown_variable(name)
+        and not grammar.is_variable(name))
+      or any inner in fallback {
+        if inner is (:text(_) | :variable(_, _)) {
+          has_flaw(inner, problem, in_default: true)
+        } else {
+          problem == :invalid_fallback(name)
+        }
+      }
     :text(_) | :blank(_, _) | :mirror(_) | :insert(_) => false
   }
 }

@@ -2,8 +2,10 @@
 
 import ./lines { indenting }
 import ./template { Blank, Piece }
+import ./variables { Segment }
 
-// The last thing in a text, apart from spaces and tabs.
+// The last thing in a text, apart from spaces and tabs. A variable counts as a letter, whatever it
+// shows.
 type Ending = nothing | line_break | other
 
 // Follows the text that the user first sees, from its start to its end.
@@ -39,8 +41,17 @@ pub fn Expander.expanded(self, text: Str) -> Text {
 }
 
 // Moves to the end of a piece. For a blank, it does no harm if its default was passed already.
-pub fn Expander.pass(edit self, piece: Piece) {
-  ending = ending_of(piece, @endings)
+pub fn Expander.pass(edit self, piece: Piece) { @pass_ending(ending_of(piece, @endings)) }
+
+// Moves to the end of one segment of a fallback.
+pub fn Expander.pass_segment(edit self, segment: Segment) {
+  @pass_ending(match segment {
+    :text(text) => ending_of_text(text)
+    :variable(_) => :other
+  })
+}
+
+fn Expander.pass_ending(edit self, ending: Ending) {
   if ending is not :nothing { @is_line_blank = ending is :line_break }
 }
 
@@ -78,6 +89,7 @@ fn ending_of_blank(blank: Blank, endings: [Ending?]) -> Ending {
 fn ending_of(piece: Piece, endings: [Ending?]) -> Ending {
   match piece {
     :text(text) => ending_of_text(text)
+    :variable(_) => :other
     :edge(_) => :nothing
     :blank(index) | :mirror(index) => endings[index] else panic("inner blanks are done first")
   }

@@ -2,9 +2,17 @@
 
 part proofs/template
 
+import ./variables { Variable }
+
 // A blank is named by its index in the template's list. Its content is kept there and nowhere else,
 // so a mirror can't come to differ from it. Texts aren't indented until a layout is applied.
-pub type Piece = text(Text) | edge(Edge) | blank(Size) | mirror(Size)
+pub type Piece =
+  | text(Text)
+  | edge(Edge)
+  | blank(Size)
+  | mirror(Size)
+  // Without the box, every piece would be larger.
+  | variable(Box<Variable>)
 
 // Where an inserted snippet starts or ends. A layout needs this to indent it.
 pub type Edge = start | end
@@ -25,14 +33,14 @@ pub data Template {
 // Returns the index of the blank that this piece shows.
 pub fn Piece.index(self) -> Size? {
   match self {
-    :text(_) | :edge(_) => none
+    :text(_) | :edge(_) | :variable(_) => none
     :blank(index) | :mirror(index) => index
   }
 }
 
 pub fn Piece.renumbered(self, new_index: fn(Size) -> Size) -> Piece {
   match self {
-    :text(_) | :edge(_) => self
+    :text(_) | :edge(_) | :variable(_) => self
     :blank(index) => :blank(new_index(index))
     :mirror(index) => :mirror(new_index(index))
   }

@@ -3,6 +3,13 @@
 import snippets { Layout, Range, Snippet }
 import ./recipes
 
+pub const variable_names: List<Text> = [
+  "TM_SELECTED_TEXT", "TM_CURRENT_LINE", "TM_CURRENT_WORD", "TM_LINE_INDEX", "TM_LINE_NUMBER",
+  "TM_FILENAME", "TM_FILENAME_BASE", "TM_DIRECTORY", "TM_FILEPATH", "RELATIVE_FILEPATH",
+  "WORKSPACE_NAME", "CLIPBOARD", "CURRENT_YEAR", "CURRENT_MONTH", "CURRENT_DATE", "LINE_COMMENT",
+  "BLOCK_COMMENT_START", "BLOCK_COMMENT_END",
+]
+
 type Node = byte(u8) | stop(number: Int, has_default: Bool)
 
 // What an editor shows once it has expanded a snippet. Stop 0 is the final cursor.

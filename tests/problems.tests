@@ -14,4 +14,6 @@ test message {
   :second_cursor              => "a snippet can mark only one final cursor"
   :cursor_in_default          => "the final cursor can't be inside a default"
   :exposed_blank_dropped("a") => `the exposed blank "a" is in a default that is given up`
+  :unknown_variable("a")      => `no variable is named "a"`
+  :invalid_fallback("a")      => `the fallback of "a" can hold only text and variables`
 }

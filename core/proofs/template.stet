@@ -105,7 +105,7 @@ pub spec fn stops_in(pieces: [Piece]) -> [Int] {
   last = pieces.last() else return []
   before = stops_in(pieces[..pieces.size - 1])
   match last {
-    :text(_) | :edge(_) => before
+    :text(_) | :edge(_) | :variable(_) => before
     :blank(index) | :mirror(index) => before + [Int(index)]
   }
 }

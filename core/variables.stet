@@ -1,0 +1,48 @@
+// Variables, which show values that the editor knows.
+
+pub table Name        | spelling: Str {
+  selection           | "TM_SELECTED_TEXT"
+  current_line        | "TM_CURRENT_LINE"
+  current_word        | "TM_CURRENT_WORD"
+  line_index          | "TM_LINE_INDEX"
+  line_number         | "TM_LINE_NUMBER"
+  file_name           | "TM_FILENAME"
+  file_name_base      | "TM_FILENAME_BASE"
+  directory           | "TM_DIRECTORY"
+  file_path           | "TM_FILEPATH"
+  relative_file_path  | "RELATIVE_FILEPATH"
+  workspace_name      | "WORKSPACE_NAME"
+  clipboard           | "CLIPBOARD"
+  year                | "CURRENT_YEAR"
+  month               | "CURRENT_MONTH"
+  date                | "CURRENT_DATE"
+  line_comment        | "LINE_COMMENT"
+  block_comment_start | "BLOCK_COMMENT_START"
+  block_comment_end   | "BLOCK_COMMENT_END"
+}
+
+// A fallback has no way to hold a stop, so numbering and links never look inside one. Its texts
+// neither touch nor are empty.
+pub data Variable { name: Name, fallback: List<Segment> }
+pub type Segment = text(Text) | variable(Variable)
+
+pub fn Name.from_spelling(spelling: Str) -> Name? {
+  Name.all.first_where(name => name.spelling == spelling)
+}
+
+// Adds the text of the fallback, where each variable shows its own fallback.
+pub fn Variable.spell_out(self, edit out: Text) {
+  for segment in @fallback {
+    match segment {
+      :text(text) => out.add(text)
+      :variable(inner) => inner.spell_out(edit out)
+    }
+  }
+}
+
+pub spec fn shown(fallback: [Segment]) -> [u8] {
+  fallback.flat_map(segment => match segment {
+    :text(text) => text.bytes
+    :variable(inner) => shown(inner.fallback)
+  })
+}
