@@ -115,13 +115,18 @@ pub fn Snippet.to_snippet_text(self, layout: Layout = Layout {}) -> Text {
   // An editor finds exactly one final cursor in it, and stops 1, 2, 3 and so on with no gap.
   claim grammar.has_stops_up_to(result, @template.blanks.size)
 
-  dollar.write(layouts.apply(layout, @template))
+  dollar.write(layouts.apply(layout, @template, Map()))
 }
 
 // Returns the text that the user would first see, and where its stops are, for an editor that has
 // no snippet support. The unit has no default, since a wrong one only shows up in text outside
-// ASCII.
-pub fn Snippet.to_plain(self, unit: Unit, layout: Layout = Layout {}) -> Plain {
+// ASCII. `values` has the variables' values by name, and any other name in it is ignored.
+pub fn Snippet.to_plain(
+  self,
+  unit: Unit,
+  layout: Layout = Layout {},
+  values: Map<Text, Text> = Map(),
+) -> Plain {
   // It has the same stop numbers as snippet text, and each stop has its blank's name.
   claim plain.is_numbered_from_one(result) and result.stops.size == @template.blanks.size
   claim every at, stop in result.stops { stop.name == @template.blanks[at].name }
@@ -130,5 +135,5 @@ pub fn Snippet.to_plain(self, unit: Unit, layout: Layout = Layout {}) -> Plain {
   claim plain.stays_in_text(result, unit)
   claim plain.mirrors_match(result, unit)
 
-  plain.write(layouts.apply(layout, @template), unit)
+  plain.write(layouts.apply(layout, @template, values), unit)
 }

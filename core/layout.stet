@@ -6,7 +6,7 @@ part proofs/layout
 import ./lines { Indenter }
 import ./tabs { Expander }
 import ./template { Blank, Piece, Template, have_same_blanks, have_same_stops }
-import ./variables { Segment, Variable }
+import ./variables { Name, Segment, Variable }
 
 pub type TabWidth = Int where it >= 1
 pub type LineEnding = lf | crlf
@@ -22,11 +22,17 @@ pub data Layout {
 }
 
 // `fitted` has all of the template's blanks, and each is laid out when its place is reached.
-type Fitter { expander: Expander?, indenter: Indenter, fitted: List<Blank> }
+type Fitter {
+  expander: Expander?,
+  indenter: Indenter,
+  values: Map<Name, Text>,
+  fitted: List<Blank>,
+}
 
 // A blank is laid out at its own place and nowhere else, so its mirrors still match it. The result
-// has no edges, and its texts neither touch nor are empty.
-pub fn apply(layout: Layout, template: Template) -> Template {
+// has no edges, and its texts neither touch nor are empty. Where a variable has a value, that
+// replaces its fallback.
+pub fn apply(layout: Layout, template: Template, values: Map<Text, Text>) -> Template {
   claim result.has_same_stops(template)
   claim if template.is_in_range() { result.is_in_range() }
   claim if template.reaches_all() { result.reaches_all() }
@@ -34,6 +40,7 @@ pub fn apply(layout: Layout, template: Template) -> Template {
   var fitter = Fitter {
     expander: layout.spaces_per_tab.map(width => Expander(width, template.blanks)),
     indenter: Indenter(layout.indent, if layout.line_ending is :crlf { "\r\n" } else { "\n" }),
+    values: variables.prepare(values, layout.indent),
     fitted: template.blanks,
   }
 
@@ -97,10 +104,25 @@ fn Fitter.fit_blank(edit self, index: Size, blanks: [Blank]) {
 }
 
 fn Fitter.fit_variable(edit self, variable: Variable) -> Variable {
-  var fallback = List<Segment>()
   @indenter.open()
-  for segment in variable.fallback {
-    fallback.push(match segment {
+  fallback: List<Segment> = if @values.get(variable.name) is some(value) {
+    // A value is the user's own text, so its tabs are never replaced.
+    var text = ""
+    @indenter.write(value, edit text)
+    @indenter.flush(edit text)
+    [:text(text)]
+  } else {
+    @fit_fallback(variable.fallback)
+  }
+
+  @indenter.close_blank()
+  Variable { name: variable.name, fallback }
+}
+
+fn Fitter.fit_fallback(edit self, fallback: [Segment]) -> List<Segment> {
+  var out = List<Segment>()
+  for segment in fallback {
+    out.push(match segment {
       :text(text) => :text(@fit_text(text))
       :variable(inner) => :variable(@fit_variable(inner))
     })
@@ -108,8 +130,7 @@ fn Fitter.fit_variable(edit self, variable: Variable) -> Variable {
     if edit @expander is some(expander) { expander.pass_segment(segment) }
   }
 
-  @indenter.close_blank()
-  Variable { name: variable.name, fallback }
+  out
 }
 
 // Lays out an option, or a text in a fallback.

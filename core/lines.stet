@@ -73,3 +73,23 @@ fn Indenter.return_to_margin(edit self) {
 }
 
 pub fn with_line_feeds(text: Str) -> Text { text.replace("\r\n", "\n").replace("\r", "\n") }
+
+// Takes from each line after the first the longest start that it shares with `indent`.
+pub fn without_indent(text: Str, indent: Str) -> Text {
+  var out = "", is_first = true
+  for line in text.split('\n') {
+    if not is_first { out.push('\n') }
+    out.add(if is_first { line } else { line.trim_prefix(shared_start(line, indent)) })
+    is_first = false
+  }
+
+  out
+}
+
+fn shared_start(line: Str, indent: Str) -> Str {
+  var size = 0
+  while size < line.size and indent.get(size) == line[size] { size += 1 }
+
+  // Two different characters may begin with the same byte, which this leaves out.
+  line.first_bytes(size)
+}

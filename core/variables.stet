@@ -1,5 +1,7 @@
 // Variables, which show values that the editor knows.
 
+import ./lines
+
 pub table Name        | spelling: Str {
   selection           | "TM_SELECTED_TEXT"
   current_line        | "TM_CURRENT_LINE"
@@ -28,6 +30,21 @@ pub type Segment = text(Text) | variable(Variable)
 
 pub fn Name.from_spelling(spelling: Str) -> Name? {
   Name.all.first_where(name => name.spelling == spelling)
+}
+
+// Returns the values that variables will show, ready to be indented.
+pub fn prepare(given: Map<Text, Text>, indent: Str) -> Map<Name, Text> {
+  var values = Map<Name, Text>()
+  for spelling, value in given {
+    if Name.from_spelling(spelling) is some(name) and not value.is_empty() {
+      text = lines.with_line_feeds(value)
+
+      // A selection already carries the file's indentation.
+      values[name] = if name is :selection { lines.without_indent(text, indent) } else { text }
+    }
+  }
+
+  values
 }
 
 // Adds the text of the fallback, where each variable shows its own fallback.

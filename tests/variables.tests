@@ -4,6 +4,8 @@ import ./editor
 
 fn range(start: Size, end: Size) -> Range { Range { start, end } }
 
+fn values_of(pairs: List<(Text, Text)>) -> Map<Text, Text> { Map.of_pairs(pairs) }
+
 fn variable(name: Str) -> Part { :variable(name, []) }
 
 test "each of the editor's variables can be written, and isn't a stop" {
@@ -64,6 +66,16 @@ test "a class can be named after its file" {
 
   expect snippet.to_snippet_text() == `class ${1:${TM_FILENAME_BASE:Main}} {\} // $1$0`
   expect snippet.to_plain(:bytes).text == `class Main {} // Main`
+
+  values = values_of([("TM_FILENAME_BASE", "Café")])
+  bytes = snippet.to_plain(:bytes, values: values)
+  expect bytes.text == `class Café {} // Café`
+  expect (bytes.stops[0].range, bytes.cursor) == (range(6, 11), 23)
+  expect bytes.stops[0].mirrors == [range(18, 23)]
+
+  utf16 = snippet.to_plain(:utf16, values: values)
+  expect (utf16.stops[0].range, utf16.cursor) == (range(6, 10), 21)
+  expect utf16.stops[0].mirrors == [range(17, 21)]
 }
 
 test "a variable falls back on another, and that on text" {
@@ -71,6 +83,17 @@ test "a variable falls back on another, and that on text" {
   snippet = Snippet([:text("log("), :variable("TM_SELECTED_TEXT", [word]), :text(")")])
   expect snippet.to_snippet_text() == `log(${TM_SELECTED_TEXT:${TM_CURRENT_WORD:\${x\}}})$0`
   expect snippet.to_plain(:bytes).text == `log(${x})`
+
+  word_only = values_of([("TM_SELECTED_TEXT", ""), ("TM_CURRENT_WORD", "n")])
+  expect snippet.to_plain(:bytes, values: word_only).text == "log(n)"
+
+  all = values_of([
+    ("TM_SELECTED_TEXT", `$1 ${CLIPBOARD}`),
+    ("TM_CURRENT_WORD", "n"),
+    ("CLIPBOARD", "c"),
+  ])
+  plain = snippet.to_plain(:bytes, values: all)
+  expect plain.text == `log($1 ${CLIPBOARD})` and plain.stops == []
 }
 
 test "a variable is laid out like a default, and is one letter to what's around it" {
@@ -84,6 +107,8 @@ test "a variable is laid out like a default, and is one letter to what's around 
 
   layout = Layout { indent: "\t", spaces_per_tab: 2 }
   expect snippet.to_plain(:bytes, layout).text == "a\n\t    f\tb\n\t\n\tc"
+  expect snippet.to_plain(:bytes, layout, values_of([("CLIPBOARD", "\tx\r\n\ty\n")])).text
+    == "a\n\t  \tx\n\t  \ty\n\t  \tb\n\t\n\tc"
 }
 
 test "a variable is one letter when it's seen through a blank or a mirror" {
@@ -93,4 +118,63 @@ test "a variable is one letter when it's seen through a blank or a mirror" {
   expect plain.text == "\ta\n\tb"
   expect plain.stops[0].range == range(0, 0)
   expect plain.stops[0].mirrors == [range(3, 3)]
+}
+
+test "a selection can be wrapped, and keeps its shape" {
+  snippet = Snippet([
+    :text("try \{\n\t"),
+    variable("TM_SELECTED_TEXT"),
+    :text("\n} catch ("),
+    :blank("error", "e"),
+    :text(`) {}`),
+  ])
+
+  expect snippet.to_snippet_text() == "try \{\n\t$\{TM_SELECTED_TEXT}\n" + `\} catch (${1:e}) {\}$0`
+
+  values = values_of([("TM_SELECTED_TEXT", "if (a) \{\n    b();\n\n  }")])
+  plain = snippet.to_plain(:bytes, Layout { indent: "  ", spaces_per_tab: 2 }, values)
+  expect plain.text == "try \{\n    if (a) \{\n      b();\n\n    }\n  } catch (e) \{}"
+  expect plain.stops[0].range == range(48, 49)
+}
+
+test "a value is indented at each variable's place, and a mirror copies it exactly" {
+  selection = variable("TM_SELECTED_TEXT")
+  snippet = Snippet([
+    :text("\t"),
+    :nested("s", [selection]),
+    :text("\n"),
+    :mirror("s"),
+    :text("\n"),
+    selection,
+  ])
+  values = values_of([("TM_SELECTED_TEXT", "a\nb")])
+  plain = snippet.to_plain(:bytes, Layout { line_ending: :crlf }, values)
+  expect plain.text == "\ta\r\n\tb\r\na\r\n\tb\r\na\r\nb"
+  expect plain.stops[0].range == range(1, 6)
+  expect plain.stops[0].mirrors == [range(8, 13)]
+}
+
+test "values under other names are ignored, and a blank's name means nothing to them" {
+  snippet = Snippet([:blank("TM_FILENAME", "a"), :variable("CLIPBOARD", [:text("b")])])
+  values = values_of([("TM_FILENAME", "x"), ("clipboard", "y"), ("", "z")])
+  expect snippet.to_plain(:bytes, values: values) == snippet.to_plain(:bytes)
+}
+
+fn shown(name: Str, indent: Str, value: Str) -> Text {
+  Snippet([variable(name)]).to_plain(:bytes, Layout { indent }, values_of([(name, value)])).text
+}
+
+test "the selection's later lines lose the characters that they share with the indent" {
+  expect shown("TM_SELECTED_TEXT", "\t ", "\t a\n\t  b\n\tc\n \td") == "\t a\n\t  b\n\t c\n\t  \td"
+  expect shown("TM_SELECTED_TEXT", "  ", "a\r  \n \r\n  b") == "a\n\n\n  b"
+  expect shown("TM_SELECTED_TEXT", "// ", "a\n//b") == "a\n// b"
+  expect shown("TM_SELECTED_TEXT", " é", "a\n è\n éb") == "a\n éè\n éb"
+}
+
+test "no other value loses its indent, and nor does the selection's fallback" {
+  expect shown("CLIPBOARD", " ", "a\n b") == "a\n  b"
+
+  snippet = Snippet([:variable("TM_SELECTED_TEXT", [:text("a\n b"), variable("CLIPBOARD")])])
+  expect snippet.to_plain(:bytes, Layout { indent: " " }, values_of([("CLIPBOARD", "\n c")])).text
+    == "a\n  b\n   c"
 }
