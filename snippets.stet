@@ -110,6 +110,12 @@ pub fn Snippet.new(parts: [Part]) -> Snippet fails Problem {
   Snippet { template: compose.compose(parts) }
 }
 
+// Returns the names of the variables in the snippet text, each once, in ASCII order. Reading the
+// clipboard can prompt the user, so fetch only these values for `to_plain`.
+pub fn Snippet.variables(self) -> List<Text> {
+  @template.variable_names().map(name => copy name.spelling).sorted()
+}
+
 // Returns dollar-sign snippet text, as the Language Server Protocol defines it.
 pub fn Snippet.to_snippet_text(self, layout: Layout = Layout {}) -> Text {
   // An editor finds exactly one final cursor in it, and stops 1, 2, 3 and so on with no gap.

@@ -32,6 +32,14 @@ pub fn Name.from_spelling(spelling: Str) -> Name? {
   Name.all.first_where(name => name.spelling == spelling)
 }
 
+// Adds this variable's name, and those in its fallback.
+pub fn Variable.add_names(self, edit names: Set<Name>) {
+  names.add(@name)
+  for segment in @fallback {
+    if segment is :variable(inner) { inner.add_names(edit names) }
+  }
+}
+
 // Returns the values that variables will show, ready to be indented.
 pub fn prepare(given: Map<Text, Text>, indent: Str) -> Map<Name, Text> {
   var values = Map<Name, Text>()

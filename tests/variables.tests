@@ -178,3 +178,26 @@ test "no other value loses its indent, and nor does the selection's fallback" {
   expect snippet.to_plain(:bytes, Layout { indent: " " }, values_of([("CLIPBOARD", "\n c")])).text
     == "a\n  b\n   c"
 }
+
+test "a snippet lists each of its variables once, in ASCII order" {
+  all = editor.variable_names.map(name => variable(name))
+  expect Snippet(all + all).variables() == editor.variable_names.sorted()
+  expect Snippet([:cursor, variable("CLIPBOARD")]).variables() == ["CLIPBOARD"]
+  expect Snippet([:blank("CLIPBOARD", `${CLIPBOARD}`)]).variables() == []
+}
+
+test "a variable in a default that a link drops isn't listed" {
+  inner = Snippet([
+    :nested("x", [variable("CLIPBOARD")]),
+    :text(" "),
+    :variable("TM_FILENAME", [variable("CURRENT_YEAR")]),
+  ])
+
+  expect inner.variables() == ["CLIPBOARD", "CURRENT_YEAR", "TM_FILENAME"]
+
+  outer =
+    Snippet([:blank("TM_FILENAME", "v"), :insert_linked(inner, [:mirror("x", "TM_FILENAME")])])
+  expect outer.variables() == ["CURRENT_YEAR", "TM_FILENAME"]
+  expect outer.to_snippet_text() == `${1:v}$1 ${TM_FILENAME:${CURRENT_YEAR}}$0`
+  expect outer.to_plain(:bytes, values: values_of([("TM_FILENAME", "f")])).text == "vv f"
+}
