@@ -21,21 +21,25 @@ pub data Buffer {
   // Where each default is written out, as opposed to being repeated.
   origins: Map<Int, Range> = Map(),
   options: Map<Int, List<Text>> = Map(),
+  // Every variable that was read, even in a fallback that isn't shown.
+  variables: Set<Text> = Set(),
 }
 
 type Reader {
   source: List<u8>,
+  values: Map<Text, Text>,
+  variables: Set<Text> = Set(),
   at: Int = 0,
   defaults: Map<Int, List<Node>> = Map(),
   options: Map<Int, List<Text>> = Map(),
 }
 
-pub fn expand(source: Str) -> Buffer {
-  var reader = Reader { source: copy source.bytes }
+pub fn expand(source: Str, values: Map<Text, Text> = Map()) -> Buffer {
+  var reader = Reader { source: copy source.bytes, values }
   body = reader.read_nodes()
   if reader.at < source.size { panic("a brace closes nothing") }
 
-  var buffer = Buffer { options: reader.options }
+  var buffer = Buffer { options: reader.options, variables: reader.variables }
   buffer.show(body, reader.defaults, is_copy: false)
   buffer
 }
@@ -43,10 +47,31 @@ pub fn expand(source: Str) -> Buffer {
 fn Reader.read_nodes(edit self) -> List<Node> {
   var nodes = List<Node>()
   while @at < @source.size and @source[@at] != '}' {
-    nodes.push(if @accept('$') { @read_stop() } else { :byte(@read_byte("$}\\")) })
+    if @source[@at..] is ['$', '{', 'A'..='Z', ..] {
+      nodes.append(@read_variable())
+    } else {
+      nodes.push(if @accept('$') { @read_stop() } else { :byte(@read_byte("$}\\")) })
+    }
   }
 
   nodes
+}
+
+fn Reader.read_variable(edit self) -> List<Node> {
+  @at += 2
+  start = @at
+  while @source[@at] is not (':' | '}') { @at += 1 }
+  name = @source[start..@at].utf8_lossy()
+  if not variable_names.has(name) { panic("an unknown variable would become a stop") }
+  @variables.add(name)
+
+  fallback: List<Node> = if @accept(':') { @read_nodes() } else { [] }
+  if not @accept('}') { panic("a variable isn't closed") }
+  if @values.get(name) is some(value) and not value.is_empty() {
+    value.bytes.map(byte => Node.byte(byte))
+  } else {
+    fallback
+  }
 }
 
 fn Reader.read_stop(edit self) -> Node {
@@ -125,9 +150,10 @@ fn Buffer.show(edit self, nodes: [Node], defaults: Map<Int, List<Node>>, is_copy
   }
 }
 
-fn expect_same_in_both_editors(snippet: Snippet, layout: Layout) {
-  buffer = expand(snippet.to_snippet_text(layout))
-  plain = snippet.to_plain(:bytes, layout)
+fn expect_same_in_both_editors(snippet: Snippet, layout: Layout, values: Map<Text, Text> = Map()) {
+  buffer = expand(snippet.to_snippet_text(layout), values)
+  plain = snippet.to_plain(:bytes, layout, values)
+  expect buffer.variables.keys().sorted() == snippet.variables()
   expect buffer.text == plain.text.bytes
   expect buffer.ranges.keys().sorted() == List.filled_by(plain.stops.size + 1, number => number)
   expect buffer.ranges[0] == [Range { start: plain.cursor, end: plain.cursor }]
@@ -157,6 +183,22 @@ test "editors with and without snippet support get the same text and stops" {
   }
 
   expect built > 2000
+}
+
+test "both editors get the same text and stops from the same values of one line" {
+  var built = 0
+  for seed in 0..2000 {
+    snippet = recipes.build(recipes.draw_with_variables(u64(seed))) catch _ { continue }
+    values = Map.of(
+      recipes.draw_values(u64(seed), "").entry_list(),
+      entry => (copy entry.key, entry.value.replace("\n", "\t").replace("\r", "")),
+    )
+
+    expect_same_in_both_editors(snippet, recipes.draw_layout(u64(seed)), values)
+    built += 1
+  }
+
+  expect built > 1250
 }
 
 test "any text arrives as it was written, in a body, a default or an option" (text: Text) {

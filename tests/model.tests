@@ -2,18 +2,28 @@
 // refused, written from SPEC.md and NOTES.md. It works a character at a time, and knows each blank
 // by its snippet's number and its name, as in "2/a". It indents nothing until all the snippets are
 // put together, and then reads each line's indentation from the text so far.
-import snippets { Layout, Link, Snippet }
+import snippets { Layout, Link, Range, Snippet }
 import ./editor
 import ./recipes { Step }
 
 // An inserted snippet's start and its line breaks have its number. Any other break is a `char`.
-type Node = char(Char) | blank(Text) | mirror(Text) | start(Int) | line_break(Int)
-type Token = char(Char) | open(Text) | close
+type Node =
+  | char(Char)
+  | blank(Text)
+  | mirror(Text)
+  | start(Int)
+  | line_break(Int)
+  | variable(Text)
+  | tab_in_value
+
+type Token = char(Char) | open(Text) | close | variable_end
 type Refusal = own_mirror | link_to_nothing | names_lost(List<Text>)
 
 type Model {
+  values: Map<Text, Text>,
+  indent: Text,
   snippet_count: Int = 0,
-  // Each blank's default, or all of its options.
+  // Each blank's default, or all of its options, and what each variable shows.
   contents: Map<Text, List<List<Node>>> = Map(),
   choices: Set<Text> = Set(),
   same_as: Map<Text, Text> = Map(),
@@ -65,6 +75,7 @@ fn Model.read(edit self, steps: [Step], edit reading: Reading, in_default: Bool)
         @choices.add("{here}/{name}")
         nodes.push(@declare(name, options.map(only_text), edit reading))
       }
+      :variable(name, fallback) => nodes.push(@read_variable(name, fallback, edit reading))
       :insert(inner_steps, links) => {
         inner = @read_snippet(inner_steps)
         @link(inner, here, links) catch _ { reading.has_bad_link = true }
@@ -98,6 +109,32 @@ fn Model.declare(edit self, name: Str, contents: [List<Step>], edit reading: Rea
   all_read = contents.map(steps => @read(steps, edit reading, in_default: true))
   @contents[id] = all_read
   :blank(id)
+}
+
+fn Model.read_variable(edit self, name: Str, fallback: [Step], edit reading: Reading) -> Node
+    fails Refusal {
+  value: Text = @values.get(name) else ""
+  steps: List<Step> = if value.is_empty() { fallback } else { only_text(value) }
+  var shown = @read(steps, edit reading, in_default: true)
+  id = "variable {@contents.size}"
+  if not value.is_empty() {
+    if name == "TM_SELECTED_TEXT" { shown = unindented(shown, nodes_of(@indent)) }
+    shown = shown.map(node => if node == :char('\t') { Node.tab_in_value } else { node })
+  }
+
+  @contents[id] = [shown]
+  :variable(id)
+}
+
+fn unindented(nodes: [Node], indent: [Node]) -> List<Node> {
+  var out = List<Node>(), to_lose = List<Node>()
+  for node in nodes {
+    if node is not :char('\n') and to_lose.pop() == node { continue }
+    to_lose = if node is :char('\n') { indent.reversed() } else { [] }
+    out.push(node)
+  }
+
+  out
 }
 
 // A blank that has lost its place takes that of its first mirror, in the body if there's one there.
@@ -135,7 +172,9 @@ fn Model.indented(edit self, nodes: [Node], before: [Node]) -> List<Node> {
         out.extend(if node is :line_break(number) { indents[number] } else { last_indent(before) })
       }
       else => {
-        if node is :blank(id) and @resolve(id) == id and @contents.get(id) is some(contents) {
+        if node is (:blank(id) | :variable(id))
+            and @resolve(id) == id
+            and @contents.get(id) is some(contents) {
           @contents[id] = (copy contents).map(content => @indented(content, before + out))
         }
 
@@ -158,7 +197,9 @@ fn last_indent(nodes: [Node]) -> List<Node> {
 fn Model.spaced(edit self, nodes: [Node], before: [Node], width: Int) -> List<Node> fails Refusal {
   var out = List<Node>()
   for node in nodes {
-    if node is :blank(id) and @resolve(id) == id and @contents.get(id) is some(contents) {
+    if node is (:blank(id) | :variable(id))
+        and @resolve(id) == id
+        and @contents.get(id) is some(contents) {
       @contents[id] = (copy contents).map(content => @spaced(content, before + out, width))
     }
 
@@ -220,7 +261,12 @@ fn Model.unfold(self, nodes: [Node], inside: List<Text>) -> List<Token> fails Re
   for node in nodes {
     match node {
       :char(char) => tokens.push(:char(char))
+      :tab_in_value => tokens.push(:char('\t'))
       :start(_) | :line_break(_) => {}
+      :variable(id) => {
+        tokens.append(@unfold(@contents[id][0], inside))
+        tokens.push(:variable_end)
+      }
       :blank(alias) | :mirror(alias) => {
         id = @resolve(alias)
         if inside.has(id) { fail :own_mirror }
@@ -240,8 +286,9 @@ fn Model.unfold(self, nodes: [Node], inside: List<Text>) -> List<Token> fails Re
 // The text with each stop written as <NUMBER:TEXT>, and the options of each choice by its number.
 data Expected { marked: Text, options: Map<Int, List<Text>> }
 
-fn predict(steps: [Step], layout: Layout) -> Expected fails Refusal {
-  var model = Model {}
+fn predict(steps: [Step], layout: Layout, values: Map<Text, Text> = Map()) -> Expected
+    fails Refusal {
+  var model = Model { values, indent: layout.indent }
   snippet = model.read_snippet(steps)
   var body = model.indented(snippet.body, before: [])
   if layout.spaces_per_tab is some(width) { body = model.spaced(body, [], width) }
@@ -256,6 +303,7 @@ fn predict(steps: [Step], layout: Layout) -> Expected fails Refusal {
     :open(id) if id == snippet.cursor => "<0:"
     :open(id) => "<{(stops.find(id) else panic("a blank is never visited")) + 1}:"
     :close => ">"
+    :variable_end => ""
   })
 
   var options = Map<Int, List<Text>>()
@@ -320,6 +368,54 @@ test "random snippets that are mostly white space have their tabs replaced as th
     layout = Layout { ..recipes.draw_layout(u64(seed)), spaces_per_tab: 1 + seed % 3 }
     snippet = recipes.build(steps) catch _ { continue }
     expect_as_predicted(snippet, steps, layout)
+    built += 1
+  }
+
+  expect built > 1250
+}
+
+// Returns the text without its marks, and each stop's ranges. No recipe has a < or a > of its own.
+fn unmarked(marked: Str) -> (List<u8>, Map<Int, List<Range>>) {
+  var text = List<u8>(), ranges = Map<Int, List<Range>>(), open = List<(Int, Size)>(), at = 0
+  while at < marked.size {
+    match marked[at] {
+      '<' => {
+        (digits, _) = marked.bytes[at + 1..].cut(':')
+        open.push((digits.to_int() else panic("a mark has a number"), text.size))
+        at += digits.size + 1
+      }
+      '>' => {
+        (number, start) = open.pop() else panic("marks come in pairs")
+        ranges.get_or_insert(number, []).push(Range { start, end: text.size })
+      }
+      else => text.push(marked[at])
+    }
+
+    at += 1
+  }
+
+  (text, ranges)
+}
+
+test "random snippets show their fallbacks, and any values, as the model says" {
+  set_time_limit(120s)
+  var built = 0
+  for seed in 0..2000 {
+    steps = recipes.draw_with_variables(u64(seed))
+    layout = recipes.draw_layout(u64(seed))
+    snippet = recipes.build(steps) catch _ { continue }
+    expect_as_predicted(snippet, steps, layout)
+
+    values = recipes.draw_values(u64(seed), layout.indent)
+    expected = predict(steps, layout, values)
+    (text, ranges) = unmarked(expected.marked)
+    plain = snippet.to_plain(:bytes, layout, values)
+    expect plain.text.bytes == text and plain.cursor == ranges[0][0].start
+    for stop in plain.stops {
+      expect (stop.mirrors + [stop.range]).sorted_by(range => range.start) == ranges[stop.number]
+      expect stop.options == (expected.options.get(stop.number) else [])
+    }
+
     built += 1
   }
 

@@ -11,6 +11,7 @@ pub type Step =
   | mirror(Text)
   | cursor
   | insert(List<Step>, List<Link>)
+  | variable(Text, List<Step>)
 
 pub fn build(steps: [Step]) -> Snippet fails snippets.Problem { Snippet(parts_for(steps)) }
 
@@ -24,6 +25,7 @@ fn parts_for(steps: [Step]) -> List<Part> fails snippets.Problem {
     :cursor => Part.cursor
     :insert(inner, []) => Part.insert(build(inner))
     :insert(inner, links) => Part.insert_linked(build(inner), links)
+    :variable(name, fallback) => Part.variable(name, parts_for(fallback))
   })
 }
 
@@ -33,6 +35,58 @@ type Names { declared: Int = 0, needed: Int = 0 }
 pub fn draw(seed: u64) -> List<Step> {
   var rng = random.new(seed)
   draw_snippet(edit rng, depth: 3).0
+}
+
+// Draws the same recipe with variables among its steps. Every third one is mostly white space.
+pub fn draw_with_variables(seed: u64) -> List<Step> {
+  var rng = random.new(seed)
+  steps = add_variables(draw_snippet(edit rng, depth: 3).0, edit rng)
+  if seed % 3 == 0 { mostly_white(steps) } else { steps }
+}
+
+const variable_names: List<Text> = [
+  "TM_SELECTED_TEXT", "CLIPBOARD", "TM_FILENAME", "TM_FILENAME_BASE",
+]
+
+fn add_variables(steps: [Step], edit rng: Rng) -> List<Step> {
+  var out = steps.map(step => match step {
+    :blank(name, default) => Step.blank(name, add_variables(default, edit rng))
+    :insert(inner, links) => Step.insert(add_variables(inner, edit rng), links)
+    else => step
+  })
+
+  for _ in 0..rng.below(3) {
+    out.insert(rng.below(out.size + 1), draw_variable(edit rng, depth: 2))
+  }
+
+  out
+}
+
+fn draw_variable(edit rng: Rng, depth: Int) -> Step {
+  fallback = List.filled_by(rng.below(4), _ => if depth > 0 and rng.below(3) == 0 {
+    draw_variable(edit rng, depth - 1)
+  } else {
+    Step.text(draw_text(edit rng, rng.below(4)))
+  })
+
+  :variable(variable_names[rng.below(variable_names.size)], fallback)
+}
+
+// Some values are missing or empty, and some have lines that begin with part of this indent.
+pub fn draw_values(seed: u64, indent: Str) -> Map<Text, Text> {
+  var rng = random.new(seed +% 1), values = Map<Text, Text>()
+  for name in variable_names {
+    if rng.below(4) == 0 { continue }
+    values[name] = List
+      .filled_by(rng.below(5), _ => if rng.below(3) == 0 {
+        "\n{indent.first_bytes(rng.below(indent.size + 1))}"
+      } else {
+        draw_text(edit rng, 1 + rng.below(2))
+      })
+      .join("")
+  }
+
+  values
 }
 
 // Every other seed gets the layout that changes nothing.
@@ -58,6 +112,7 @@ pub fn mostly_white(steps: [Step]) -> List<Step> {
     :blank(name, default) => Step.blank(name, mostly_white(default))
     :choice(name, options) => Step.choice(name, options.map(with_tabs))
     :insert(inner, links) => Step.insert(mostly_white(inner), links)
+    :variable(name, fallback) => Step.variable(name, mostly_white(fallback))
     :mirror(_) | :cursor => step
   })
 }
