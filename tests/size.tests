@@ -59,3 +59,25 @@ test "a tab can come after a chain of 200,000 mirrors" {
 
   expect Snippet(parts).to_snippet_text(Layout { spaces_per_tab: 2 }).starts_with("$200001  .")
 }
+
+test "fallbacks can be nested 2,000 deep, and each add to a value's indentation" {
+  var parts: List<Part> = [:variable("CLIPBOARD", [])]
+  for _ in 0..2000 { parts = [:variable("TM_FILENAME", [Part.text(" ")] + parts)] }
+
+  snippet = Snippet(parts)
+  indent = " ".repeat(2000)
+  expect snippet.variables() == ["CLIPBOARD", "TM_FILENAME"]
+  expect snippet.to_plain(:bytes, values: Map.of_pairs([("CLIPBOARD", "a\nb")])).text
+    == "{indent}a\n{indent}b"
+}
+
+test "a variable under a doubling chain of mirrors is found without writing the chain out" {
+  var parts: List<Part> = [:mirror("200"), :text("\t."), :nested("0", [:variable("CLIPBOARD", [])])]
+  for link in 1..=200 {
+    parts.push(:nested("{link}", [:mirror("{link - 1}"), :mirror("{link - 1}")]))
+  }
+
+  snippet = Snippet(parts)
+  expect snippet.variables() == ["CLIPBOARD"]
+  expect snippet.to_snippet_text(Layout { spaces_per_tab: 2 }).starts_with("$201\t.")
+}

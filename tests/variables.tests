@@ -1,6 +1,7 @@
 // Variables, which show a value that the editor knows, or else a fallback.
 import snippets { Layout, Part, Range, Snippet }
 import ./editor
+import ./recipes { Step }
 
 fn range(start: Size, end: Size) -> Range { Range { start, end } }
 
@@ -200,4 +201,49 @@ test "a variable in a default that a link drops isn't listed" {
   expect outer.variables() == ["CURRENT_YEAR", "TM_FILENAME"]
   expect outer.to_snippet_text() == `${1:v}$1 ${TM_FILENAME:${CURRENT_YEAR}}$0`
   expect outer.to_plain(:bytes, values: values_of([("TM_FILENAME", "f")])).text == "vv f"
+}
+
+fn as_letters(steps: [Step]) -> List<Step> {
+  steps.map(step => match step {
+    :variable(_, _) => Step.text("V")
+    :blank(name, default) => Step.blank(name, as_letters(default))
+    :insert(inner, links) => Step.insert(as_letters(inner), links)
+    else => step
+  })
+}
+
+test "whatever their fallbacks, random variables leave all the rest as letters would" {
+  letters = Map.of(editor.variable_names, name => (copy name, copy "V"))
+  var built = 0
+  for seed in 0..1500 {
+    steps = recipes.draw_with_variables(u64(seed))
+    layout = recipes.draw_layout(u64(seed))
+    with_letters = recipes.build(as_letters(steps)) catch _ { continue }
+    expected = editor.expand(with_letters.to_snippet_text(layout))
+    found = editor.expand(recipes.build(steps).to_snippet_text(layout), letters)
+    expect found.marked == expected.marked and found.options == expected.options
+    built += 1
+  }
+
+  expect built > 1000
+}
+
+test "any value arrives whole, and changes nothing around it" (start: Text, end: Text) {
+  name = each("TM_SELECTED_TEXT", "CLIPBOARD")
+  value = start + each("", "\n", "\r\n\t", `${1:$CLIPBOARD}`) + end
+  snippet = Snippet([
+    :text("\n"),
+    :nested("a", [variable(name)]),
+    :text("\t"),
+    :blank("b", "\t1\n\t2"),
+    :text("\n"),
+    :mirror("a"),
+    :text("\t"),
+  ])
+
+  whole = value.replace("\r\n", "\n").replace("\r", "\n")
+  plain = snippet.to_plain(:bytes, Layout { spaces_per_tab: 2 }, values_of([(name, value)]))
+  expect plain.text == "\n{whole}\t\t1\n  2\n{whole}\t" and plain.cursor == plain.text.size
+  expect plain.stops.map(stop => stop.range)
+    == [range(1, 1 + whole.size), range(2 + whole.size, 8 + whole.size)]
 }
