@@ -168,12 +168,22 @@ fn Draft.add(edit self, part: Part, edit run: Run) fails Problem {
 }
 
 fn variable_of(spelling: Str, parts: [Part]) -> Variable fails Problem {
+  claim if succeeds {
+    every problem: Problem { not refusals.has_bad_variable(spelling, parts, problem) }
+  }
+
+  claim if fails Problem(problem) { refusals.has_bad_variable(spelling, parts, problem) }
+
   // An editor would make a stop of a name that it doesn't know.
   name = Name.from_spelling(spelling) else fail :unknown_variable(spelling)
 
   // Texts that touch are joined first, since a CR LF may be divided between them.
   var fallback = List<Segment>(), text = ""
-  for part in parts {
+  for at, part in parts {
+    invariant every problem: Problem {
+      not refusals.has_bad_variable(spelling, parts[..at], problem)
+    }
+
     match part {
       :text(more) => text.add(more)
       :variable(inner, inner_parts) => {

@@ -5,7 +5,7 @@ part proofs/dollar, proofs/dollar_stops
 import hint
 import ./grammar { Scan, scan, scan_on, settled }
 import ./template { Blank, Piece, Template }
-import ./variables { Variable }
+import ./variables { Name, Variable }
 
 const special_in_text = ascii_set("$}\\")
 
@@ -86,12 +86,15 @@ fn write_choice(edit out: List<u8>, number: Int, options: [Text]) {
 }
 
 fn write_variable(edit out: List<u8>, variable: Variable) {
-  out.push('$')
-  out.push('{')
-  out.extend(variable.name.spelling)
+  proved require is_ready(out, [])
+  claim scan(out) == settled(scan(old out))
+
+  open_variable(edit out, variable.name)
   if not variable.fallback.is_empty() {
     out.push(':')
     for segment in variable.fallback {
+      invariant scan(out) == Scan { ..settled(scan(old out)), depth: scan(old out).depth + 1 }
+
       match segment {
         :text(text) => write_text(edit out, text)
         :variable(inner) => write_variable(edit out, inner)
@@ -100,6 +103,16 @@ fn write_variable(edit out: List<u8>, variable: Variable) {
   }
 
   out.push('}')
+}
+
+fn open_variable(edit out: List<u8>, name: Name) {
+  proved require is_ready(out, [])
+  claim scan(out) == Scan { ..settled(scan(old out)), mode: :name(name.spelling.bytes) }
+
+  out.push('$')
+  out.push('{')
+  proof name_is_read(out, name.spelling)
+  out.extend(name.spelling)
 }
 
 // Writes a stop with no default. It needs braces if a digit could come next, and join its number.

@@ -8,6 +8,8 @@ pub spec type Mode =
   | dollar
   | brace
   | number(value: Int, has_brace: Bool)
+  // The start of a variable's name.
+  | name(List<u8>)
   | options
   | option_escape
   // After the | that ends the options.
@@ -49,6 +51,8 @@ pub spec fn is_variable(name: [u8]) -> Bool {
     or name == "BLOCK_COMMENT_END".bytes
 }
 
+pub spec fn is_in_name(byte: u8) -> Bool { byte is ('A'..='Z' | '_') }
+
 pub spec fn scan(source: [u8]) -> Scan {
   scan_on(Scan { mode: :text, depth: 0, stops: [] }, source)
 }
@@ -75,7 +79,10 @@ pub spec fn step(at: Scan, byte: u8) -> Scan {
     :dollar if is_digit => :number(digit, false)
     :brace if is_digit => :number(digit, true)
     :number(value, has_brace) if is_digit => :number(value * 10 + digit, has_brace)
-    :number(value, true) => return step_after_number(Scan { ..at, stops: at.stops + [value] }, byte)
+    :number(value, true) => return step_in_braces(Scan { ..at, stops: at.stops + [value] }, byte)
+    :brace if is_in_name(byte) => :name([byte])
+    :name(start) if is_in_name(byte) => :name(start + [byte])
+    :name(name) if is_variable(name) and byte != '|' => return step_in_braces(at, byte)
     :text | :number(_, false) => return step_in_text(settled(at), byte)
     :text_escape if byte is ('$' | '}' | '\\') => :text
     :options if byte == '\\' => :option_escape
@@ -99,7 +106,8 @@ spec fn step_in_text(at: Scan, byte: u8) -> Scan {
   }
 }
 
-spec fn step_after_number(at: Scan, byte: u8) -> Scan {
+// Reads what follows a stop's number or a variable's name.
+spec fn step_in_braces(at: Scan, byte: u8) -> Scan {
   match byte {
     '}' => Scan { ..at, mode: :text }
     ':' => Scan { ..at, mode: :text, depth: at.depth + 1 }
@@ -108,14 +116,16 @@ spec fn step_after_number(at: Scan, byte: u8) -> Scan {
   }
 }
 
-// The definitions above accept good text, and refuse a gap, a second cursor, none, or an open
-// default.
+// The definitions above accept good text, and refuse a gap, a second cursor, none, an open default,
+// or an unknown variable.
 pub proof fn judges_examples() {
   claim has_stops_up_to(`${1:$2}$0`, 2)
   claim has_stops_up_to(`\$0$0`, 0)
   claim has_stops_up_to(`${1|$0|}$0`, 1)
+  claim has_stops_up_to(`${CLIPBOARD:1}$0`, 0)
   claim not has_stops_up_to(`$2$0`, 2)
   claim not has_stops_up_to(`$0$0`, 0)
   claim not has_stops_up_to(`$01`, 1)
   claim not has_stops_up_to(`$0${1:`, 1)
+  claim not has_stops_up_to(`${X}$0`, 0)
 }

@@ -78,16 +78,21 @@ pub spec fn has_flaw(part: Part, problem: Problem, in_default: Bool) -> Bool {
     :cursor => problem == :cursor_in_default and in_default
     :nested(_, default) => any inner in default { has_flaw(inner, problem, in_default: true) }
     :insert_linked(snippet, links) => has_bad_link(links, snippet.template.blanks, problem)
-    :variable(name, fallback) => (problem == :unknown_variable(name)
-        and not grammar.is_variable(name))
-      or any inner in fallback {
-        if inner is (:text(_) | :variable(_, _)) {
-          has_flaw(inner, problem, in_default: true)
-        } else {
-          problem == :invalid_fallback(name)
-        }
-      }
+    :variable(name, fallback) => has_bad_variable(name, fallback, problem)
     :text(_) | :blank(_, _) | :mirror(_) | :insert(_) => false
+  }
+}
+
+pub spec fn has_bad_variable(name: Text, fallback: [Part], problem: Problem) -> Bool {
+  claim if result { problem is (:unknown_variable(_) | :invalid_fallback(_)) }
+
+  if problem == :unknown_variable(name) and not grammar.is_variable(name) { return true }
+  any part in fallback {
+    match part {
+      :text(_) => false
+      :variable(inner, parts) => has_bad_variable(inner, parts, problem)
+      else => problem == :invalid_fallback(name)
+    }
   }
 }
 

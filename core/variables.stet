@@ -1,5 +1,6 @@
 // Variables, which show values that the editor knows.
 
+import ./grammar
 import ./lines
 
 pub table Name        | spelling: Str {
@@ -29,6 +30,9 @@ pub data Variable { name: Name, fallback: List<Segment> }
 pub type Segment = text(Text) | variable(Variable)
 
 pub fn Name.from_spelling(spelling: Str) -> Name? {
+  claim (result is not none) == grammar.is_variable(spelling)
+  claim if result is some(name) { name.spelling == spelling }
+
   Name.all.first_where(name => name.spelling == spelling)
 }
 
@@ -57,7 +61,11 @@ pub fn prepare(given: Map<Text, Text>, indent: Str) -> Map<Name, Text> {
 
 // Adds the text of the fallback, where each variable shows its own fallback.
 pub fn Variable.spell_out(self, edit out: Text) {
-  for segment in @fallback {
+  claim out.bytes == (old out).bytes + shown(@fallback)
+
+  for at, segment in @fallback {
+    invariant out.bytes == (old out).bytes + shown(@fallback[..at])
+
     match segment {
       :text(text) => out.add(text)
       :variable(inner) => inner.spell_out(edit out)

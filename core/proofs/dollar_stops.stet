@@ -50,6 +50,14 @@ proof fn number_is_read(out: [u8], number: Int) {
   if number >= 10 { number_is_read(out, number / 10) }
 }
 
+proof fn name_is_read(out: [u8], name: [u8]) {
+  require scan(out).mode is :brace
+  require name.size > 0 and every byte in name { grammar.is_in_name(byte) }
+  claim scan(out + name) == Scan { ..scan(out), mode: :name(name) }
+
+  if name.size > 1 { name_is_read(out, name[..name.size - 1]) }
+}
+
 proof fn text_has_no_stop(out: [u8], text: [u8]) {
   require settled(scan(out)).mode is :text
   require scan(out).mode is :text or ends_a_number(text)
