@@ -113,7 +113,10 @@ pub fn Snippet.new(parts: [Part]) -> Snippet fails Problem {
 // Returns the names of the variables in the snippet text, each once, in ASCII order. Reading the
 // clipboard can prompt the user, so fetch only these values for `to_plain`.
 pub fn Snippet.variables(self) -> List<Text> {
-  @template.variable_names().map(name => copy name.spelling).sorted()
+  claim every name: Text { result.has(name) == @template.uses_variable(name) }
+  claim every at in 1..result.size { result[at - 1] < result[at] }
+
+  @template.variable_names().keys().sorted()
 }
 
 // Returns dollar-sign snippet text, as the Language Server Protocol defines it.

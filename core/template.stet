@@ -2,7 +2,7 @@
 
 part proofs/template
 
-import ./variables { Name, Variable }
+import ./variables { Variable }
 
 // A blank is named by its index in the template's list. Its content is kept there and nowhere else,
 // so a mirror can't come to differ from it. Texts aren't indented until a layout is applied.
@@ -55,15 +55,21 @@ pub fn Blank.pieces(self) -> [Piece] {
 }
 
 // Returns the variables in the body and in each default, along with those in their fallbacks.
-pub fn Template.variable_names(self) -> Set<Name> {
-  var names = Set<Name>()
+pub fn Template.variable_names(self) -> Set<Text> {
+  claim every name: Text { result.has(name) == @uses_variable(name) }
+
+  var names = Set<Text>()
   add_variable_names(@before, edit names)
   add_variable_names(@after, edit names)
   for blank in @blanks { add_variable_names(blank.pieces(), edit names) }
   names
 }
 
-fn add_variable_names(pieces: [Piece], edit names: Set<Name>) {
+fn add_variable_names(pieces: [Piece], edit names: Set<Text>) {
+  claim every name: Text {
+    names.has(name) == ((old names).has(name) or use_variable(pieces, name))
+  }
+
   for piece in pieces {
     if piece is :variable(variable) { variable.add_names(edit names) }
   }

@@ -37,11 +37,18 @@ pub fn Name.from_spelling(spelling: Str) -> Name? {
 }
 
 // Adds this variable's name, and those in its fallback.
-pub fn Variable.add_names(self, edit names: Set<Name>) {
-  names.add(@name)
+pub fn Variable.add_names(self, edit names: Set<Text>) {
+  claim every name: Text { names.has(name) == ((old names).has(name) or @uses(name)) }
+
+  names.add(@name.spelling)
   for segment in @fallback {
     if segment is :variable(inner) { inner.add_names(edit names) }
   }
+}
+
+pub spec fn Variable.uses(self, name: Text) -> Bool {
+  @name.spelling == name
+    or any segment in @fallback { segment is :variable(inner) and inner.uses(name) }
 }
 
 // Returns the values that variables will show, ready to be indented.

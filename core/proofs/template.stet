@@ -134,3 +134,14 @@ pub spec fn have_distinct_names(blanks: [Blank]) -> Bool {
     every earlier in 0..later { blank.name is none or blank.name != blanks[earlier].name }
   }
 }
+
+// Says whether this variable is in the body or in any default, or in a fallback there.
+pub spec fn Template.uses_variable(self, name: Text) -> Bool {
+  use_variable(@before, name)
+    or use_variable(@after, name)
+    or any blank in @blanks { use_variable(blank.pieces(), name) }
+}
+
+spec fn use_variable(pieces: [Piece], name: Text) -> Bool {
+  any piece in pieces { piece is :variable(variable) and variable.uses(name) }
+}
