@@ -104,6 +104,9 @@ fn Fitter.fit_blank(edit self, index: Size, blanks: [Blank]) {
 }
 
 fn Fitter.fit_variable(edit self, variable: Variable) -> Variable {
+  // Neither its value nor its fallback has any say in how the rest is laid out.
+  claim @indenter.is_past_letter(old @indenter) and @keeps_the_rest(old self)
+
   @indenter.open()
   fallback: List<Segment> = if @values.get(variable.name) is some(value) {
     // A value is the user's own text, so its tabs are never replaced.
@@ -120,8 +123,12 @@ fn Fitter.fit_variable(edit self, variable: Variable) -> Variable {
 }
 
 fn Fitter.fit_fallback(edit self, fallback: [Segment]) -> List<Segment> {
+  claim @indenter.keeps_margin(old @indenter) and @keeps_the_rest(old self)
+
   var out = List<Segment>()
   for segment in fallback {
+    invariant @indenter.keeps_margin(old @indenter) and @keeps_the_rest(old self)
+
     out.push(match segment {
       :text(text) => :text(@fit_text(text))
       :variable(inner) => :variable(@fit_variable(inner))

@@ -1,5 +1,7 @@
 // Line breaks and indentation. Inside a template, every line break is a line feed.
 
+part proofs/lines
+
 pub const indenting = ascii_set(" \t")
 
 // An empty line's indentation is held back until there's something to put after it.
@@ -21,8 +23,12 @@ pub fn Indenter.new(indent: Str, line_break: Str) -> Indenter {
 }
 
 pub fn Indenter.write(edit self, text: Str, edit out: Text) {
+  claim @keeps_margin(old self)
+
   var is_first = true
   for line in text.split('\n') {
+    invariant @keeps_margin(old self)
+
     if not is_first { @break_line(edit out) }
     is_first = false
     if line.is_empty() { continue }

@@ -55,6 +55,11 @@ fn Expander.pass_ending(edit self, ending: Ending) {
   if ending is not :nothing { @is_line_blank = ending is :line_break }
 }
 
+// Returns the expander as it would be after a letter.
+pub spec fn after_letter(expander: Expander?) -> Expander? {
+  Expander { ..try expander, is_line_blank: false }
+}
+
 // Each blank waits for those that its default shows, which ends because none shows itself. This
 // doesn't recurse, since a chain of mirrors can be longer than the stack is deep.
 fn find_endings(blanks: [Blank]) -> List<Ending?> {

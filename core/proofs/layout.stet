@@ -1,4 +1,5 @@
-// The proof that a layout leaves every blank with a place in the text.
+// The proof that a layout leaves every blank with a place in the text, and a term for its claim on
+// variables.
 
 part of layout
 
@@ -32,4 +33,11 @@ proof fn all_are_still_reached(new: Template, was: Template) {
   } by {
     way_in_is_kept(walk, new, was)
   }
+}
+
+// Says whether only the indenter can differ, once the expander has passed a variable.
+spec fn Fitter.keeps_the_rest(self, was: Fitter) -> Bool {
+  tabs.after_letter(@expander) == tabs.after_letter(was.expander)
+    and identical(@values, was.values)
+    and @fitted == was.fitted
 }
