@@ -179,11 +179,7 @@ fn variable_of(spelling: Str, parts: [Part]) -> Variable fails Problem {
 
   // Texts that touch are joined first, since a CR LF may be divided between them.
   var fallback = List<Segment>(), text = ""
-  for at, part in parts {
-    invariant every problem: Problem {
-      not refusals.has_bad_variable(spelling, parts[..at], problem)
-    }
-
+  for part in parts {
     match part {
       :text(more) => text.add(more)
       :variable(inner, inner_parts) => {

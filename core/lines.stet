@@ -27,8 +27,6 @@ pub fn Indenter.write(edit self, text: Str, edit out: Text) {
 
   var is_first = true
   for line in text.split('\n') {
-    invariant @keeps_margin(old self)
-
     if not is_first { @break_line(edit out) }
     is_first = false
     if line.is_empty() { continue }

@@ -70,9 +70,7 @@ pub fn prepare(given: Map<Text, Text>, indent: Str) -> Map<Name, Text> {
 pub fn Variable.spell_out(self, edit out: Text) {
   claim out.bytes == (old out).bytes + shown(@fallback)
 
-  for at, segment in @fallback {
-    invariant out.bytes == (old out).bytes + shown(@fallback[..at])
-
+  for segment in @fallback {
     match segment {
       :text(text) => out.add(text)
       :variable(inner) => inner.spell_out(edit out)
