@@ -2,7 +2,6 @@
 
 part proofs/dollar, proofs/dollar_stops
 
-import hint
 import ./grammar { Scan, scan, scan_on, settled }
 import ./template { Blank, Piece, Template }
 import ./variables { Name, Variable }
@@ -157,12 +156,21 @@ fn write_text(edit out: List<u8>, text: Text) {
 fn write_escaped(edit out: List<u8>, text: [u8], special: AsciiSet) {
   claim out == old out + escaped(text, special)
 
-  // Inlined, this would take stack at every level of nested defaults.
-  hint.no_inline()
-  for byte in text {
-    if special.has(byte) { out.push('\\') }
-    out.push(byte)
+  // This is inlined at each level of nested defaults, where a loop over the bytes takes more stack.
+  var rest = text
+  while rest.find_in(special) is some(at) {
+    invariant out + escaped(rest, special) == old out + escaped(text, special)
+
+    proof is_left_alone(rest[..at], special)
+    prove rest == rest[..at] + [rest[at]] + rest[at + 1..]
+    out.extend(rest[..at])
+    out.push('\\')
+    out.push(rest[at])
+    rest = rest[at + 1..]
   }
+
+  proof is_left_alone(rest, special)
+  out.extend(rest)
 }
 
 spec fn escaped(text: [u8], special: AsciiSet) -> [u8] {

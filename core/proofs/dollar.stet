@@ -12,3 +12,10 @@ proof fn reads_back(text: [u8], rest: [u8], special: AsciiSet, syntax: [u8]) {
     reads_back(text[1..], rest, special, syntax)
   }
 }
+
+proof fn is_left_alone(text: [u8], special: AsciiSet) {
+  require every byte in text { not special.has(byte) }
+  claim escaped(text, special) == text
+
+  if text.size > 0 { is_left_alone(text[..text.size - 1], special) }
+}
