@@ -40,6 +40,7 @@ fn main() {
 | `:cursor` | The final cursor. With no mark here or in an inserted snippet, it's at the end. |
 | `:insert(snippet)` | Another snippet, whose names stay private. |
 | `:insert_linked(snippet, links)` | The same, with some of its blanks tied to names in this one. |
+| `:variable(name, fallback)` | A value that the editor knows, such as the selection. See [Variables](#variables). |
 
 | Link | What it does |
 |-|-|
@@ -62,7 +63,7 @@ dropped without complaint, even if a snippet further in exposed it.
 - `to_plain(unit)` returns the `text`, its `stops` in visiting order, and the `cursor`. A stop has a
   `number`, `name`, `range`, `mirrors` and `options`. Positions count `:bytes`, `:utf16` units or
   `:code_points`.
-- Both take a last, optional `Layout { indent: "  ", spaces_per_tab: 4, line_ending: :crlf }`. Leave
+- Both then take an optional `Layout { indent: "  ", spaces_per_tab: 4, line_ending: :crlf }`. Leave
   out `indent` for an editor that expands snippet text, since it indents by itself.
 
 A snippet, default or option of several lines is indented like the line that it's placed on. A mirror
@@ -75,8 +76,60 @@ the text as the user first sees it. So a tab in the middle of a line of code sta
 - A default is judged at its blank's own place, and an option as if it had been chosen. A mirror
   copies its blank, tabs and all.
 
+## Variables
+This wraps the selection in `try`:
+```stet
+import scope/snippets { Layout, Snippet }
+
+fn main() {
+  wrap = Snippet([
+    :text("try \{\n\t"),
+    :variable("TM_SELECTED_TEXT", [:text("work();")]),
+    :text("\n} catch ("),
+    :blank("error", "e"),
+    :text(") \{}"),
+  ])
+
+  // Its second line is a tab and ${TM_SELECTED_TEXT:work();}, which the editor fills in.
+  Console.print(wrap.to_snippet_text())
+
+  // For plain text, give the values. This selection starts after its line's two spaces.
+  //   try {
+  //     a();
+  //     b();
+  //   } catch (e) {}
+  var values = Map<Text, Text>()
+  values["TM_SELECTED_TEXT"] = "a();\n  b();"
+  plain = wrap.to_plain(:utf16, Layout { indent: "  ", spaces_per_tab: 2 }, values)
+  Console.print("  {plain.text}")
+}
+```
+A variable can stand wherever text can, and isn't a stop. It shows its value, or its fallback if the
+value is missing or empty. No character in a value is special, and values under other names are
+ignored. With the default layout, write `to_plain(unit, values: values)`.
+
+The names are `TM_SELECTED_TEXT`, `TM_CURRENT_LINE`, `TM_CURRENT_WORD`, `TM_LINE_INDEX`,
+`TM_LINE_NUMBER`, `TM_FILENAME`, `TM_FILENAME_BASE`, `TM_DIRECTORY`, `TM_FILEPATH`,
+`RELATIVE_FILEPATH`, `WORKSPACE_NAME`, `CLIPBOARD`, `CURRENT_YEAR`, `CURRENT_MONTH`, `CURRENT_DATE`,
+`LINE_COMMENT`, `BLOCK_COMMENT_START` and `BLOCK_COMMENT_END`. Any other fails with
+`:unknown_variable(name)`. A fallback is a list of texts and variables, which may be empty. Any other
+part in it fails with `:invalid_fallback(name)`, which names the variable that directly holds it.
+
+Reading the clipboard can prompt the user, so `variables()` lists the names that a snippet uses, each
+once, in ASCII order. It includes those in fallbacks, and leaves out those that a link dropped.
+
+- A fallback is laid out like a default. A value is indented and gets its line endings in the same
+  way, but its tabs are never replaced.
+- Each line of the selection after the first loses, beforehand, the longest start that it shares with
+  the layout's `indent`.
+- To everything around it, a variable counts as one letter, even through a blank or a mirror. So its
+  line is indented even if it shows nothing, and a tab after it stays a tab.
+
+**The two outputs need agree only for values of one line,** since an editor indents a value of
+several lines in its own way.
+
 ## What's proved
-These hold for every call that ends without a panic, with any parts and any layout.
+These hold for every call that ends without a panic, with any parts, layout and values.
 
 **Building a snippet** (the terms are in core/outline.stet and core/refusals.stet)
 - Two places share a stop just if a mirror or a link asked for that. So blanks of different snippets
@@ -95,7 +148,7 @@ place is only tested.
 
 **Snippet text**, as it's read by the protocol's grammar (core/grammar.stet)
 - It's well formed, has exactly one final cursor, and has stops 1, 2, 3 and so on with no gap, one
-  for each blank.
+  for each blank. Any variable in it has one of the names above.
 - An escaped text or option reads back as it was written, and doesn't change what follows it. That
   all of the author's texts and options get that far is only tested.
 
@@ -105,9 +158,15 @@ place is only tested.
 - Every range that's listed as a mirror holds the same text as its blank's range. That every mirror
   is listed is only tested.
 
+**Variables**
+- `variables()` lists just those in the snippet as it's stored, each once and in order. That those
+  are the ones in its snippet text is only tested.
+- Laying out a variable leaves the indentation, and the judging of later tabs, the same whatever it
+  shows. That the finished text around it is then the same is only tested.
+
 ## What isn't
-- The text itself, with its options, indentation, tabs and line endings, is tested character for
-  character against a model, on thousands of random snippets and layouts.
+- The text itself, with its options, values, fallbacks, indentation, tabs and line endings, is tested
+  character for character against a model, on thousands of random snippets and layouts.
 - That snippet text has the same text, ranges and mirrors as plain text is tested on random snippets
   too, with a stand-in editor. Both it and core/grammar.stet are our own readings of the protocol.
   No real editor was tried.
@@ -116,8 +175,10 @@ place is only tested.
   that a call never panics, or that it ends.
 
 ## Size
-There's no set limit. A million blanks with a mirror each take about 1.5 s and 800 MB.
-- Defaults nested 100,000 deep work. By 150,000 the stack overflows, which is a panic, and may only
+There's no set limit. A million blanks with a mirror each take about 1.5 s and 850 MB. With a
+variable in each, that's about 4 s and 1.2 GB. A selection of 100 MB takes half a second.
+- Fallbacks nested 100,000 deep work.
+- Defaults nested 100,000 deep work. By 250,000 the stack overflows, which is a panic, and may only
   come when the snippet is written out. So does a chain of a million that each mirror the next.
 - Plain text spells out every mirror, so a chain of defaults that each mirror the last one twice
   doubles it at each link. Snippet text stays short and quick, with any layout.
