@@ -162,14 +162,12 @@ fn write_escaped(edit out: List<u8>, text: [u8], special: AsciiSet) {
     invariant out + escaped(rest, special) == old out + escaped(text, special)
 
     proof is_left_alone(rest[..at], special)
-    prove rest == rest[..at] + [rest[at]] + rest[at + 1..]
     out.extend(rest[..at])
     out.push('\\')
     out.push(rest[at])
     rest = rest[at + 1..]
   }
 
-  proof is_left_alone(rest, special)
   out.extend(rest)
 }
 
