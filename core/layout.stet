@@ -6,6 +6,7 @@ part proofs/layout
 import ./lines { Indenter }
 import ./tabs { Expander }
 import ./template { Blank, Piece, Template, have_same_blanks, have_same_stops }
+import ./trimming
 import ./variables { Name, Segment, Variable }
 
 pub type TabWidth = Int where it >= 1
@@ -19,6 +20,9 @@ pub data Layout {
   // its line, in the text that the user first sees. `indent` doesn't count, and isn't changed.
   spaces_per_tab: TabWidth? = none,
   line_ending: LineEnding = :lf,
+  // Whether to remove the spaces and tabs just before each line break, as far back as the cursor or
+  // the start of a blank or a mirror. Options, fallbacks and values are left as they are.
+  trim_line_ends: Bool = false,
 }
 
 // `fitted` has all of the template's blanks, and each is laid out when its place is reached.
@@ -47,13 +51,14 @@ pub fn apply(layout: Layout, template: Template, values: Map<Text, Text>) -> Tem
   before = fitter.fit_pieces(template.before, template.blanks)
   fitter.indenter.pass_stop()  // This is the cursor.
   after = fitter.fit_pieces(template.after, template.blanks)
-  laid_out = Template {
+  var laid_out = Template {
     before,
     after,
     is_cursor_marked: template.is_cursor_marked,
     blanks: fitter.fitted,
   }
 
+  if layout.trim_line_ends { trimming.trim(edit laid_out) }
   proof all_are_still_reached(laid_out, template)
   laid_out
 }

@@ -4,6 +4,9 @@ part proofs/lines
 
 pub const indenting = ascii_set(" \t")
 
+// Once a text is laid out, a line break may begin with a CR.
+pub const breaking = ascii_set("\r\n")
+
 // An empty line's indentation is held back until there's something to put after it.
 type Progress = empty | in_indent | past_indent
 
@@ -96,4 +99,17 @@ fn shared_start(line: Str, indent: Str) -> Str {
 
   // Two different characters may begin with the same byte, which this leaves out.
   line.first_bytes(size)
+}
+
+// Removes the spaces and tabs just before each line break.
+pub fn trimmed(text: Str) -> Text {
+  var out = "", rest = text
+  while rest.find_in(breaking) is some(at) {
+    out.add(rest[..at].trim_end_chars(indenting))
+    out.push(rest[at])
+    rest = rest[at + 1..]
+  }
+
+  out.add(rest)
+  out
 }

@@ -1,0 +1,67 @@
+// Trimming the spaces and tabs that end a line.
+import snippets { Layout, Part, Range, Snippet }
+
+const trimming = Layout { trim_line_ends: true }
+
+fn range(start: Size, end: Size) -> Range { Range { start, end } }
+
+fn trimmed(parts: [Part]) -> Text { Snippet(parts).to_plain(:bytes, trimming).text }
+
+test "each line but the last loses the spaces and tabs at its end, if that's asked for" {
+  snippet = Snippet([:text("// "), :insert(Snippet([:text(" ")])), :text("\nx = 1; \t\n \ny ")])
+  plain = snippet.to_plain(:bytes, trimming)
+  expect (plain.text, plain.cursor) == ("//\nx = 1;\n\ny ", 13)
+  expect snippet.to_snippet_text(trimming) == "//\nx = 1;\n\ny $0"
+  expect snippet.to_plain(:bytes).text == "//  \nx = 1; \t\n \ny "
+}
+
+test "trimming halts at an empty blank and at the cursor" {
+  snippet = Snippet([:text("return "), :blank("a", ""), :text(" \n\t"), :cursor, :text(" \n}")])
+  expect snippet.to_snippet_text(trimming) == "return $1\n\t$0\n\\}"
+
+  plain = snippet.to_plain(:bytes, trimming)
+  expect plain.text == "return \n\t\n}"
+  expect (plain.stops[0].range, plain.cursor) == (range(7, 7), 9)
+}
+
+test "trimming halts at an empty mirror" {
+  snippet = Snippet([:blank("n", ""), :text(": \nend "), :mirror("n"), :text(" \n")])
+  expect snippet.to_snippet_text(trimming) == "$1:\nend $1\n$0"
+
+  plain = snippet.to_plain(:bytes, trimming)
+  expect plain.text == ":\nend \n"
+  expect plain.stops[0].range == range(0, 0) and plain.stops[0].mirrors == [range(6, 6)]
+}
+
+test "trimming halts at an inner snippet's cursor, and where a default of several lines starts" {
+  expect trimmed([:insert(Snippet([:text("a "), :cursor])), :text(" \n"), :cursor]) == "a \n"
+  expect trimmed([:text("a "), :blank("b", " \nb"), :text(" "), :mirror("b")]) == "a \nb \nb"
+}
+
+test "a choice or a variable is one letter" {
+  snippet =
+    Snippet([:choice("a", ["a ", "b"]), :text(" \n// "), :variable("CLIPBOARD", []), :text(" \n")])
+  expect snippet.to_snippet_text(trimming) == "$\{1|a ,b|}\n// $\{CLIPBOARD}\n$0"
+  expect snippet.to_plain(:bytes, trimming).text == "a \n// \n"
+  expect snippet.to_plain(:bytes, trimming, Map.of_pairs([("CLIPBOARD", "x \ny ")])).text
+    == "a \n// x \ny \n"
+}
+
+test "a line break in an option or a fallback trims nothing, and their indentation stays" {
+  part = each(Part.choice("a", [" \nb \n"]), Part.variable("CLIPBOARD", [:text(" \nb \n")]))
+  expect trimmed([:text("\ta "), part, :text(" \n")]) == "\ta  \n\tb \n\t\n"
+}
+
+test "no character but a space or a tab is trimmed, even if it looks blank" {
+  for code in List.filled_by(256, code => code) + [0x2003, 0x2028, 0x3000] {
+    char = Char.of(u32(code)) else panic("each of these is a character")
+    if char is (' ' | '\t' | '\n' | '\r') { continue }
+    expect trimmed([:text(" {char} \n")]) == " {char}\n"
+  }
+}
+
+test "the layout's indent is trimmed like any other text" {
+  (indent, expected) = each(("// ", "a\n//\n// b"), (" \n", "a\n\n\n\nb"), (" \r.", "a\n\r.\n\r.b"))
+  plain = Snippet([:text("a\n \nb")]).to_plain(:bytes, Layout { ..trimming, indent })
+  expect plain.text == expected
+}
