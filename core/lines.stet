@@ -101,8 +101,9 @@ fn shared_start(line: Str, indent: Str) -> Str {
   line.first_bytes(size)
 }
 
-// Removes the spaces and tabs just before each line break.
-pub fn trimmed(text: Str) -> Text {
+// Removes the spaces and tabs just before each line break, and the last ones if they end a line
+// too.
+pub fn trimmed(text: Str, ends_line: Bool) -> Text {
   var out = "", rest = text
   while rest.find_in(breaking) is some(at) {
     out.add(rest[..at].trim_end_chars(indenting))
@@ -110,6 +111,6 @@ pub fn trimmed(text: Str) -> Text {
     rest = rest[at + 1..]
   }
 
-  out.add(rest)
+  out.add(if ends_line { rest.trim_end_chars(indenting) } else { rest })
   out
 }

@@ -1,20 +1,69 @@
 // Removes the spaces and tabs that end a line, from a template that has been laid out.
 
-import ./lines
+import ./lines { breaking, indenting }
 import ./template { Piece, Template }
 
 pub fn trim(edit template: Template) {
-  trim_pieces(edit template.before)
-  trim_pieces(edit template.after)
-  for edit blank in template.blanks {
-    if edit blank.content is :default(pieces) { trim_pieces(edit pieces) }
+  ends_line = find_line_ends(template)
+
+  // The cursor follows one half of the body, and the file's own text may follow the other.
+  trim_pieces(edit template.before, ends_line: false)
+  trim_pieces(edit template.after, ends_line: false)
+  for index, edit blank in template.blanks {
+    if edit blank.content is :default(pieces) { trim_pieces(edit pieces, ends_line[index]) }
   }
 }
 
-// A layout leaves no texts that touch, and trimming halts at any other piece, so each text can be
-// trimmed by itself.
-fn trim_pieces(edit pieces: List<Piece>) {
-  for edit piece in pieces {
-    if edit piece is :text(text) { text = lines.trimmed(text) }
+// Says of each blank whether it ends a line wherever it's shown. Its mirrors share its text, so
+// only then can that lose its last spaces. This neither spells a mirror out nor recurses, since a
+// chain of them may be far too long for either.
+fn find_line_ends(template: Template) -> List<Bool> {
+  var ends_line = List.filled(template.blanks.size, true), mid_line = List<Size>()
+  add_mid_line(template.before, false, edit mid_line)
+  add_mid_line(template.after, false, edit mid_line)
+  for blank in template.blanks { add_mid_line(blank.pieces(), true, edit mid_line) }
+
+  // If a default doesn't end a line, nor does a blank that's shown at its end.
+  while mid_line.pop() is some(index) {
+    if ends_line[index] {
+      ends_line[index] = false
+      add_mid_line(template.blanks[index].pieces(), false, edit mid_line)
+    }
   }
+
+  ends_line
+}
+
+// Adds each blank that these pieces show anywhere but at the end of a line.
+fn add_mid_line(pieces: [Piece], ends_line: Bool, edit mid_line: List<Size>) {
+  for at, piece in pieces {
+    if piece.index() is some(index) and not is_line_end(pieces[at + 1..], ends_line) {
+      mid_line.push(index)
+    }
+  }
+}
+
+fn trim_pieces(edit pieces: List<Piece>, ends_line: Bool) {
+  var out = List<Piece>()
+  for at, piece in pieces {
+    if piece is :text(text) {
+      left = lines.trimmed(text, is_line_end(pieces[at + 1..], ends_line))
+      if not left.is_empty() { out.push(:text(left)) }
+    } else {
+      out.push(piece)
+    }
+  }
+
+  pieces = out
+}
+
+// Says whether trimming works back as far as the start of these pieces. `ends_line` says whether it
+// gets to their end, from a line break after them.
+fn is_line_end(following: [Piece], ends_line: Bool) -> Bool {
+  for piece in following {
+    :text(text) = piece else return false
+    if text.trim_start_chars(indenting).get(0) is some(byte) { return breaking.has(byte) }
+  }
+
+  ends_line
 }

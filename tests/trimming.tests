@@ -65,3 +65,63 @@ test "the layout's indent is trimmed like any other text" {
   plain = Snippet([:text("a\n \nb")]).to_plain(:bytes, Layout { ..trimming, indent })
   expect plain.text == expected
 }
+
+test "a default loses its last spaces if it ends a line" {
+  snippet =
+    Snippet([:text("# "), :blank("a", "TODO: "), :text(" \n"), :blank("b", "pub "), :text("fn")])
+  expect snippet.to_snippet_text(trimming) == "# $\{1:TODO:}\n$\{2:pub }fn$0"
+
+  plain = snippet.to_plain(:bytes, trimming)
+  expect plain.text == "# TODO:\npub fn"
+  expect plain.stops.map(stop => stop.range) == [range(2, 7), range(8, 12)]
+}
+
+test "trimming comes after the rest of the layout" {
+  layout = Layout { ..trimming, indent: "  ", spaces_per_tab: 2, line_ending: :crlf }
+  plain = Snippet([:text("\t"), :blank("a", "a \nb\n"), :text("\nc")]).to_plain(:bytes, layout)
+  expect plain.text == "  a\r\n    b\r\n\r\n  c"
+  expect plain.stops[0].range == range(2, 12)
+}
+
+test "a default may end up empty, and trimming halts at its start" {
+  snippet = Snippet([:nested("a", [:text("a "), :blank("b", "  ")]), :text("\n")])
+  expect snippet.to_snippet_text(trimming) == "$\{1:a $2}\n$0"
+
+  plain = snippet.to_plain(:bytes, trimming)
+  expect plain.text == "a \n"
+  expect plain.stops.map(stop => stop.range) == [range(0, 2), range(2, 2)]
+}
+
+test "trimming works back through the ends of several defaults" {
+  expect trimmed([:nested("a", [:blank("b", "b\t"), :text(" ")]), :text("\t\n")]) == "b\n"
+}
+
+test "a mirrored default loses its last spaces only if they end a line in both places" {
+  (first, second) =
+    each((Part.blank("a", "a "), Part.mirror("a")), (Part.mirror("a"), Part.blank("a", "a ")))
+  expect trimmed([first, :text(" \n"), second, :text(" \n")]) == "a\na\n"
+  expect trimmed([first, :text(" \n"), second, :text("b\n")]) == "a \na b\n"
+  expect trimmed([first, :text("b\n"), second, :text(" \n")]) == "a b\na \n"
+  expect trimmed([first, :text(" \n"), second, :cursor, :text("\n")]) == "a \na \n"
+  expect trimmed([first, :text(" \n"), second]) == "a \na "
+}
+
+test "a mirrored default's earlier lines are trimmed wherever it stands" {
+  expect trimmed([:blank("a", "1 \n2 "), :mirror("a"), :text(".")]) == "1\n2 1\n2 ."
+}
+
+test "a blank at the end of a default keeps its last spaces if that default has to" {
+  outer = Part.nested("outer", [:blank("inner", "a "), :text("\t")])
+  expect trimmed([outer, :text("\n"), :mirror("outer"), :text("\n")]) == "a\na\n"
+  expect trimmed([outer, :text("\n"), :mirror("outer"), :text("b")]) == "a \t\na \tb"
+  expect trimmed([outer, :text("\n"), :mirror("inner"), :text("b")]) == "a \na b"
+}
+
+test "a linked blank counts as a mirror, and a mirror that's dropped doesn't count" {
+  line = Part.blank("a", "a ")
+  linked = Part.insert_linked(Snippet([:blank("b", ""), :text("b")]), [:mirror("b", "a")])
+  expect trimmed([line, :text("\n"), linked]) == "a \na b"
+
+  inner = Snippet([line, :text("\n"), :nested("b", [:mirror("a"), :text("b")])])
+  expect trimmed([:insert_linked(inner, [:mirror("b", "c")]), :blank("c", "c")]) == "a\ncc"
+}
