@@ -185,16 +185,30 @@ test "editors with and without snippet support get the same text and stops" {
   expect built > 2000
 }
 
+fn one_line_values(seed: u64) -> Map<Text, Text> {
+  Map.of(
+    recipes.draw_values(seed, "").entry_list(),
+    entry => (copy entry.key, entry.value.replace("\n", "\t").replace("\r", "")),
+  )
+}
+
 test "both editors get the same text and stops from the same values of one line" {
   var built = 0
   for seed in 0..2000 {
     snippet = recipes.build(recipes.draw_with_variables(u64(seed))) catch _ { continue }
-    values = Map.of(
-      recipes.draw_values(u64(seed), "").entry_list(),
-      entry => (copy entry.key, entry.value.replace("\n", "\t").replace("\r", "")),
-    )
+    expect_same_in_both_editors(snippet, recipes.draw_layout(u64(seed)), one_line_values(u64(seed)))
+    built += 1
+  }
 
-    expect_same_in_both_editors(snippet, recipes.draw_layout(u64(seed)), values)
+  expect built > 1250
+}
+
+test "both editors get the same text and stops when lines are trimmed" {
+  var built = 0
+  for seed in 0..2000 {
+    snippet = recipes.build(recipes.draw_ragged(u64(seed))) catch _ { continue }
+    layout = Layout { ..recipes.draw_layout(u64(seed)), trim_line_ends: true }
+    expect_same_in_both_editors(snippet, layout, one_line_values(u64(seed)))
     built += 1
   }
 

@@ -232,6 +232,58 @@ fn laid_out(nodes: [Node], layout: Layout) -> List<Node> {
   out
 }
 
+// One thing that the user sees. A character is known by its place in the body or in a default, so
+// it's the same one in each mirror.
+type Sight = char(Char, owner: Text, at: Size) | stop_start | letter
+
+fn Model.sights(self, nodes: [Node], owner: Text) -> List<Sight> {
+  var out = List<Sight>()
+  for at, node in nodes {
+    match node {
+      :char(char) => out.push(:char(char, owner, at))
+      :variable(_) => out.push(:letter)
+      :blank(alias) | :mirror(alias) => {
+        id = @resolve(alias)
+        out.push(:stop_start)
+        if @choices.has(id) {
+          out.push(:letter)
+        } else if @contents.get(id) is some([default]) {
+          out.append(@sights(default, id))
+        }
+      }
+      else => panic("these nodes have been laid out")
+    }
+  }
+
+  out
+}
+
+// Trims the body and the defaults. A character goes only if trimming reaches each copy of it.
+fn Model.trimmed(edit self, body: [Node]) -> List<Node> {
+  var kept = Set<(Text, Size)>(), is_trimming = false
+  for sight in reverse @sights(body, "body") {
+    if is_trimming and sight is :char(' ' | '\t', _, _) { continue }
+    is_trimming = sight is :char('\r' | '\n', _, _)
+    if sight is :char(_, owner, at) { kept.add((copy owner, at)) }
+  }
+
+  for id in @contents.keys() {
+    if @choices.has(id) or id.starts_with("variable") { continue }
+    @contents[id] = [only_kept(@contents[id][0], id, kept)]
+  }
+
+  only_kept(body, "body", kept)
+}
+
+fn only_kept(nodes: [Node], owner: Text, kept: Set<(Text, Size)>) -> List<Node> {
+  var out = List<Node>()
+  for at, node in nodes {
+    if node is not :char(_) or kept.has((copy owner, at)) { out.push(node) }
+  }
+
+  out
+}
+
 fn nodes_of(text: Str) -> List<Node> { text.char_list().map(char => Node.char(char)) }
 
 fn Model.link(edit self, inner: Finished, here: Int, links: [Link]) fails Refusal {
@@ -296,7 +348,10 @@ fn predict(steps: [Step], layout: Layout, values: Map<Text, Text> = Map()) -> Ex
     for edit content in model.contents[id] { content = laid_out(content, layout) }
   }
 
-  tokens = model.unfold(laid_out(body, layout), inside: [])
+  body = laid_out(body, layout)
+  if layout.trim_line_ends { body = model.trimmed(body) }
+
+  tokens = model.unfold(body, inside: [])
   stops = snippet.order.filter(id => tokens.has(:open(id)))
   marks = tokens.map(token => match token {
     :char(char) => "{char}"
@@ -397,6 +452,22 @@ fn unmarked(marked: Str) -> (List<u8>, Map<Int, List<Range>>) {
   (text, ranges)
 }
 
+fn expect_plain_as_predicted(
+  snippet: Snippet,
+  steps: [Step],
+  layout: Layout,
+  values: Map<Text, Text>,
+) {
+  expected = predict(steps, layout, values)
+  (text, ranges) = unmarked(expected.marked)
+  plain = snippet.to_plain(:bytes, layout, values)
+  expect plain.text.bytes == text and plain.cursor == ranges[0][0].start
+  for stop in plain.stops {
+    expect (stop.mirrors + [stop.range]).sorted_by(range => range.start) == ranges[stop.number]
+    expect stop.options == (expected.options.get(stop.number) else [])
+  }
+}
+
 test "random snippets show their fallbacks, and any values, as the model says" {
   set_time_limit(120s)
   var built = 0
@@ -405,17 +476,22 @@ test "random snippets show their fallbacks, and any values, as the model says" {
     layout = recipes.draw_layout(u64(seed))
     snippet = recipes.build(steps) catch _ { continue }
     expect_as_predicted(snippet, steps, layout)
+    expect_plain_as_predicted(snippet, steps, layout, recipes.draw_values(u64(seed), layout.indent))
+    built += 1
+  }
 
-    values = recipes.draw_values(u64(seed), layout.indent)
-    expected = predict(steps, layout, values)
-    (text, ranges) = unmarked(expected.marked)
-    plain = snippet.to_plain(:bytes, layout, values)
-    expect plain.text.bytes == text and plain.cursor == ranges[0][0].start
-    for stop in plain.stops {
-      expect (stop.mirrors + [stop.range]).sorted_by(range => range.start) == ranges[stop.number]
-      expect stop.options == (expected.options.get(stop.number) else [])
-    }
+  expect built > 1250
+}
 
+test "random snippets are trimmed as the model says, in both outputs" {
+  set_time_limit(120s)
+  var built = 0
+  for seed in 0..2000 {
+    steps = recipes.draw_ragged(u64(seed))
+    layout = Layout { ..recipes.draw_layout(u64(seed)), trim_line_ends: true }
+    snippet = recipes.build(steps) catch _ { continue }
+    expect_as_predicted(snippet, steps, layout)
+    expect_plain_as_predicted(snippet, steps, layout, recipes.draw_values(u64(seed), layout.indent))
     built += 1
   }
 

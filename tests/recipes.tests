@@ -44,6 +44,27 @@ pub fn draw_with_variables(seed: u64) -> List<Step> {
   if seed % 3 == 0 { mostly_white(steps) } else { steps }
 }
 
+// Draws the same recipe again, with many more lines and defaults that end in white space.
+pub fn draw_ragged(seed: u64) -> List<Step> {
+  var rng = random.new(seed +% 2)
+  add_white_space(draw_with_variables(seed), edit rng)
+}
+
+fn add_white_space(steps: [Step], edit rng: Rng) -> List<Step> {
+  var out = List<Step>()
+  for step in steps {
+    out.push(match step {
+      :blank(name, default) => Step.blank(name, add_white_space(default, edit rng))
+      :insert(inner, links) => Step.insert(add_white_space(inner, edit rng), links)
+      else => step
+    })
+
+    out.push(:text(["", " ", "\t ", "\n", " \n"][rng.below(5)]))
+  }
+
+  out
+}
+
 const variable_names: List<Text> = [
   "TM_SELECTED_TEXT", "CLIPBOARD", "TM_FILENAME", "TM_FILENAME_BASE",
 ]

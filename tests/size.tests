@@ -81,3 +81,27 @@ test "a variable under a doubling chain of mirrors is found without writing the 
   expect snippet.variables() == ["CLIPBOARD"]
   expect snippet.to_snippet_text(Layout { spaces_per_tab: 2 }).starts_with("$201\t.")
 }
+
+test "a default under a doubling chain of mirrors is trimmed without writing the chain out" {
+  (after, default) = each(("\n", "x"), (".", "x "))
+  var parts: List<Part> = [:mirror("200"), :text(after), :blank("0", "x "), :text("\n")]
+  for link in 1..=200 {
+    parts.push(:nested("{link}", [:mirror("{link - 1}"), :text(" \n"), :mirror("{link - 1}")]))
+    parts.push(:text("\n"))
+  }
+
+  text = Snippet(parts).to_snippet_text(Layout { trim_line_ends: true })
+  expect text.starts_with("$201{after}$\{1:{default}}\n")
+    and text.ends_with("$\{201:$200\n$200}\n$0")
+}
+
+test "a default keeps its last space for the sake of a mirror 200,000 links away" {
+  var parts: List<Part> = [:mirror("200000"), :text("."), :blank("0", "x "), :text(" \n")]
+  for link in 1..=200_000 {
+    parts.push(:nested("{link}", [:mirror("{link - 1}")]))
+    parts.push(:text("\n"))
+  }
+
+  text = Snippet(parts).to_snippet_text(Layout { trim_line_ends: true })
+  expect text.starts_with("$200001.$\{1:x }\n")
+}

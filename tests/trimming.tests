@@ -1,5 +1,6 @@
 // Trimming the spaces and tabs that end a line.
 import snippets { Layout, Part, Range, Snippet }
+import ./recipes
 
 const trimming = Layout { trim_line_ends: true }
 
@@ -124,4 +125,30 @@ test "a linked blank counts as a mirror, and a mirror that's dropped doesn't cou
 
   inner = Snippet([line, :text("\n"), :nested("b", [:mirror("a"), :text("b")])])
   expect trimmed([:insert_linked(inner, [:mirror("b", "c")]), :blank("c", "c")]) == "a\ncc"
+}
+
+test "each line of a random snippet loses only white space at its end, and the last loses nothing" {
+  var shortened = 0
+  for seed in 0..2000 {
+    snippet = recipes.build(recipes.draw_ragged(u64(seed))) catch _ { continue }
+    layout = recipes.draw_layout(u64(seed))
+    values = recipes.draw_values(u64(seed), layout.indent)
+    whole = lines_of(snippet, layout, values)
+    left = lines_of(snippet, Layout { ..layout, trim_line_ends: true }, values)
+    expect left.size == whole.size and left.last() == whole.last()
+    for at, line in whole {
+      expect line.strip_prefix(left[at]) is some(lost)
+        and lost.bytes.all(byte => byte is (' ' | '\t'))
+      if line != left[at] { shortened += 1 }
+    }
+  }
+
+  expect shortened > 5000
+}
+
+fn lines_of(snippet: Snippet, layout: Layout, values: Map<Text, Text>) -> List<Text> {
+  snippet.to_plain(:bytes, layout, values).text
+    .replace("\r", "\n")
+    .split('\n')
+    .map(line => copy line)
 }
