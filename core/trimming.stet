@@ -1,9 +1,11 @@
 // Removes the spaces and tabs that end a line, from a template that has been laid out.
 
 import ./lines { breaking, indenting }
-import ./template { Piece, Template }
+import ./template { Piece, Template, have_same_stops }
 
 pub fn trim(edit template: Template) {
+  claim template.has_same_stops(old template)
+
   ends_line = find_line_ends(template)
 
   // The cursor follows one half of the body, and the file's own text may follow the other.
@@ -44,8 +46,12 @@ fn add_mid_line(pieces: [Piece], ends_line: Bool, edit mid_line: List<Size>) {
 }
 
 fn trim_pieces(edit pieces: List<Piece>, ends_line: Bool) {
+  claim have_same_stops(pieces, old pieces)
+
   var out = List<Piece>()
   for at, piece in pieces {
+    invariant have_same_stops(out, pieces[..at])
+
     if piece is :text(text) {
       left = lines.trimmed(text, is_line_end(pieces[at + 1..], ends_line))
       if not left.is_empty() { out.push(:text(left)) }
