@@ -104,13 +104,22 @@ fn shared_start(line: Str, indent: Str) -> Str {
 // Removes the spaces and tabs just before each line break, and the last ones if they end a line
 // too.
 pub fn trimmed(text: Str, ends_line: Bool) -> Text {
+  claim is_trimmed(result, text, ends_line)
+
   var out = "", rest = text
   while rest.find_in(breaking) is some(at) {
+    invariant rest.size <= text.size and rest.bytes == text.bytes[text.size - rest.size..]
+    invariant is_trimmed(out, text.bytes[..text.size - rest.size], false)
+
+    spec done = text.bytes[..text.size - rest.size]
+    proof line_is_trimmed(out, done, rest[..at], true)
     out.add(rest[..at].trim_end_chars(indenting))
+    proof break_is_kept(out, done + rest.bytes[..at], rest[at])
     out.push(rest[at])
     rest = rest[at + 1..]
   }
 
+  proof line_is_trimmed(out, text.bytes[..text.size - rest.size], rest, ends_line)
   out.add(if ends_line { rest.trim_end_chars(indenting) } else { rest })
   out
 }

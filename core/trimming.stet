@@ -1,10 +1,14 @@
 // Removes the spaces and tabs that end a line, from a template that has been laid out.
 
-import ./lines { breaking, indenting }
-import ./template { Piece, Template, have_same_stops }
+part proofs/trimming
+
+import ./lines { breaking, indenting, stripped }
+import ./template { Blank, Piece, Template, have_same_stops }
+import ./variables
 
 pub fn trim(edit template: Template) {
   claim template.has_same_stops(old template)
+  claim differ_only_at_line_ends(template, old template)
 
   ends_line = find_line_ends(template)
 
@@ -14,12 +18,16 @@ pub fn trim(edit template: Template) {
   for index, edit blank in template.blanks {
     if edit blank.content is :default(pieces) { trim_pieces(edit pieces, ends_line[index]) }
   }
+
+  proof templates_are_alike(template, old template, ends_line)
 }
 
 // Says of each blank whether it ends a line wherever it's shown. Its mirrors share its text, so
 // only then can that lose its last spaces. This neither spells a mirror out nor recurses, since a
 // chain of them may be far too long for either.
 fn find_line_ends(template: Template) -> List<Bool> {
+  claim fits_marks(template, result, [])
+
   var ends_line = List.filled(template.blanks.size, true), mid_line = List<Size>()
   add_mid_line(template.before, false, edit mid_line)
   add_mid_line(template.after, false, edit mid_line)
@@ -27,6 +35,8 @@ fn find_line_ends(template: Template) -> List<Bool> {
 
   // If a default doesn't end a line, nor does a blank that's shown at its end.
   while mid_line.pop() is some(index) {
+    invariant fits_marks(template, ends_line, mid_line)
+
     if ends_line[index] {
       ends_line[index] = false
       add_mid_line(template.blanks[index].pieces(), false, edit mid_line)
@@ -38,6 +48,13 @@ fn find_line_ends(template: Template) -> List<Bool> {
 
 // Adds each blank that these pieces show anywhere but at the end of a line.
 fn add_mid_line(pieces: [Piece], ends_line: Bool, edit mid_line: List<Size>) {
+  claim every index in old mid_line { mid_line.has(index) }
+  claim every at, piece in pieces {
+    if piece.index() is some(index) {
+      lead_to_break(pieces[at + 1..], ends_line) or mid_line.has(index)
+    }
+  }
+
   for at, piece in pieces {
     if piece.index() is some(index) and not is_line_end(pieces[at + 1..], ends_line) {
       mid_line.push(index)
@@ -47,10 +64,12 @@ fn add_mid_line(pieces: [Piece], ends_line: Bool, edit mid_line: List<Size>) {
 
 fn trim_pieces(edit pieces: List<Piece>, ends_line: Bool) {
   claim have_same_stops(pieces, old pieces)
+  claim are_trimmed(pieces, old pieces, old pieces.size, ends_line)
 
   var out = List<Piece>()
   for at, piece in pieces {
     invariant have_same_stops(out, pieces[..at])
+    invariant are_trimmed(out, pieces, at, ends_line)
 
     if piece is :text(text) {
       left = lines.trimmed(text, is_line_end(pieces[at + 1..], ends_line))
@@ -66,9 +85,19 @@ fn trim_pieces(edit pieces: List<Piece>, ends_line: Bool) {
 // Says whether trimming works back as far as the start of these pieces. `ends_line` says whether it
 // gets to their end, from a line break after them.
 fn is_line_end(following: [Piece], ends_line: Bool) -> Bool {
-  for piece in following {
+  claim result == lead_to_break(following, ends_line)
+
+  for at, piece in following {
+    invariant lead_to_break(following, ends_line) == lead_to_break(following[at..], ends_line)
+
     :text(text) = piece else return false
-    if text.trim_start_chars(indenting).get(0) is some(byte) { return breaking.has(byte) }
+    rest = text.trim_start_chars(indenting)
+    proof lines.white_space_is_passed(
+      text,
+      text.size - rest.size,
+      lead_to_break(following[at + 1..], ends_line),
+    )
+    if rest.get(0) is some(byte) { return breaking.has(byte) }
   }
 
   ends_line

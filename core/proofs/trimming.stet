@@ -1,0 +1,199 @@
+// The proof that trimming removes only white space that ends a line, even where mirrors repeat it.
+
+part of trimming
+
+// Says whether the user sees the same text in both, apart from white space that ends a line.
+spec fn differ_only_at_line_ends(new: Template, was: Template) -> Bool {
+  every depth: Int {
+    stripped(whole_text(new, depth), []) == stripped(whole_text(was, depth), [])
+  }
+}
+
+// Returns the text that the user first sees, leaving out any blanks below this depth.
+spec fn whole_text(template: Template, depth: Int) -> [u8] {
+  seen(template.before, template.blanks, depth) + seen(template.after, template.blanks, depth)
+}
+
+spec fn seen(pieces: [Piece], blanks: [Blank], depth: Int) -> [u8] {
+  decreases (max(depth, 0), pieces.size)
+
+  last = pieces.last() else return []
+  before = seen(pieces[..pieces.size - 1], blanks, depth)
+  match last {
+    :text(text) => before + text.bytes
+    :variable(variable) => before + variables.shown(variable.fallback)
+    :edge(_) => before
+    :blank(index) | :mirror(index) => {
+      if depth <= 0 or index >= blanks.size { return before }
+      match blanks[index].content {
+        :default(inner) => before + seen(inner, blanks, depth - 1)
+        :choice(options) => if options.size > 0 { before + options[0].bytes } else { before }
+      }
+    }
+  }
+}
+
+spec fn lead_to_break(following: [Piece], ends_line: Bool) -> Bool {
+  first = following.first() else return ends_line
+  first is :text(text) and lines.leads_to_break(text, lead_to_break(following[1..], ends_line))
+}
+
+// Says whether each blank in these pieces that's marked as ending a line really does, or is still
+// waiting to lose its mark.
+spec fn fit_marks(pieces: [Piece], ends_line: Bool, marks: [Bool], pending: [Size]) -> Bool {
+  every at, piece in pieces {
+    if piece.index() is some(index) and index < marks.size and marks[index] {
+      lead_to_break(pieces[at + 1..], ends_line) or pending.has(index)
+    }
+  }
+}
+
+spec fn fits_marks(template: Template, marks: [Bool], pending: [Size]) -> Bool {
+  marks.size == template.blanks.size
+    and fit_marks(template.before, false, marks, pending)
+    and fit_marks(template.after, false, marks, pending)
+    and every at, blank in template.blanks { fit_marks(blank.pieces(), marks[at], marks, pending) }
+}
+
+// Says whether `new` is what's left of the first `count` pieces.
+spec fn are_trimmed(new: [Piece], was: [Piece], count: Int, ends_line: Bool) -> Bool {
+  if count <= 0 or count > was.size { return new.size == 0 }
+
+  is_at_end = lead_to_break(was[count..], ends_line)
+  is_gone = was[count - 1] is :text(text) and lines.is_trimmed([], text, is_at_end)
+  if is_gone and are_trimmed(new, was, count - 1, ends_line) { return true }
+
+  last = new.last() else return false
+  is_left_of(last, was[count - 1], is_at_end)
+    and are_trimmed(new[..new.size - 1], was, count - 1, ends_line)
+}
+
+spec fn is_left_of(new: Piece, was: Piece, ends_line: Bool) -> Bool {
+  if was is :text(text) {
+    new is :text(left) and lines.is_trimmed(left, text, ends_line)
+  } else {
+    new == was
+  }
+}
+
+spec fn is_trimmed(new: Blank, was: Blank, ends_line: Bool) -> Bool {
+  if was.content is :default(pieces) {
+    new.content is :default(left) and are_trimmed(left, pieces, pieces.size, ends_line)
+  } else {
+    new == was
+  }
+}
+
+spec fn have_trimmed_defaults(new: [Blank], was: [Blank], marks: [Bool]) -> Bool {
+  new.size == was.size and marks.size == was.size and every at, blank in was {
+    is_trimmed(new[at], blank, marks[at]) and fit_marks(blank.pieces(), marks[at], marks, [])
+  }
+}
+
+// This works back from the last piece, as trimming does, and into each default that it shows.
+proof fn pieces_are_alike(
+  new: [Piece],
+  was: [Piece],
+  count: Int,
+  ends_line: Bool,
+  new_blanks: [Blank],
+  blanks: [Blank],
+  marks: [Bool],
+  depth: Int,
+  rest: [u8],
+) {
+  require have_trimmed_defaults(new_blanks, blanks, marks) and 0 <= count <= was.size
+  require are_trimmed(new, was, count, ends_line) and fit_marks(was, ends_line, marks, [])
+  require if lead_to_break(was[count..], ends_line) { lines.starts_with_break(rest) }
+  claim stripped(seen(new, new_blanks, depth), rest)
+    == stripped(seen(was[..count], blanks, depth), rest)
+  decreases (max(depth, 0), count)
+
+  if count > 0 {
+    piece = was[count - 1]
+    shown = seen([piece], blanks, depth)
+    next = stripped(shown, rest)
+    prove seen(was[..count], blanks, depth) == seen(was[..count - 1], blanks, depth) + shown
+    lines.stripping_joins(seen(was[..count - 1], blanks, depth), shown, rest)
+    if piece is :text(text) {
+      lines.break_comes_first(text, lead_to_break(was[count..], ends_line), rest)
+    }
+
+    prove if lead_to_break(was[count - 1..], ends_line) { lines.starts_with_break(next) }
+
+    if piece is :text(text)
+        and lines.is_trimmed([], text, lead_to_break(was[count..], ends_line))
+        and are_trimmed(new, was, count - 1, ends_line) {
+      lines.trimmed_is_alike([], text, lead_to_break(was[count..], ends_line), rest)
+      pieces_are_alike(new, was, count - 1, ends_line, new_blanks, blanks, marks, depth, next)
+    } else {
+      earlier = new[..new.size - 1]
+      last = new[new.size - 1]
+      if piece is :text(text) and last is :text(left) {
+        lines.trimmed_is_alike(left, text, lead_to_break(was[count..], ends_line), rest)
+      }
+
+      if piece.index() is some(index) and depth > 0 and index < blanks.size {
+        inner = blanks[index].pieces()
+        pieces_are_alike(
+          new_blanks[index].pieces(),
+          inner,
+          inner.size,
+          marks[index],
+          new_blanks,
+          blanks,
+          marks,
+          depth - 1,
+          rest,
+        )
+      }
+
+      prove stripped(seen([last], new_blanks, depth), rest) == next
+      prove seen(new, new_blanks, depth)
+        == seen(earlier, new_blanks, depth) + seen([last], new_blanks, depth)
+      lines.stripping_joins(seen(earlier, new_blanks, depth), seen([last], new_blanks, depth), rest)
+      pieces_are_alike(earlier, was, count - 1, ends_line, new_blanks, blanks, marks, depth, next)
+    }
+  }
+}
+
+proof fn templates_are_alike(new: Template, was: Template, marks: [Bool]) {
+  require fits_marks(was, marks, []) and have_trimmed_defaults(new.blanks, was.blanks, marks)
+  require are_trimmed(new.before, was.before, was.before.size, false)
+  require are_trimmed(new.after, was.after, was.after.size, false)
+  claim differ_only_at_line_ends(new, was)
+
+  prove every depth: Int {
+    stripped(whole_text(new, depth), []) == stripped(whole_text(was, depth), [])
+  } by {
+    after = seen(was.after, was.blanks, depth)
+    pieces_are_alike(
+      new.after,
+      was.after,
+      was.after.size,
+      false,
+      new.blanks,
+      was.blanks,
+      marks,
+      depth,
+      [],
+    )
+    pieces_are_alike(
+      new.before,
+      was.before,
+      was.before.size,
+      false,
+      new.blanks,
+      was.blanks,
+      marks,
+      depth,
+      stripped(after, []),
+    )
+    lines.stripping_joins(seen(was.before, was.blanks, depth), after, [])
+    lines.stripping_joins(
+      seen(new.before, new.blanks, depth),
+      seen(new.after, new.blanks, depth),
+      [],
+    )
+  }
+}
