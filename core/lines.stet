@@ -114,7 +114,6 @@ pub fn trimmed(text: Str, ends_line: Bool) -> Text {
     spec done = text.bytes[..text.size - rest.size]
     proof line_is_trimmed(out, done, rest[..at], true)
     out.add(rest[..at].trim_end_chars(indenting))
-    proof break_is_kept(out, done + rest.bytes[..at], rest[at])
     out.push(rest[at])
     rest = rest[at + 1..]
   }

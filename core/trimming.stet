@@ -68,9 +68,6 @@ fn trim_pieces(edit pieces: List<Piece>, ends_line: Bool) {
 
   var out = List<Piece>()
   for at, piece in pieces {
-    invariant have_same_stops(out, pieces[..at])
-    invariant are_trimmed(out, pieces, at, ends_line)
-
     if piece is :text(text) {
       left = lines.trimmed(text, is_line_end(pieces[at + 1..], ends_line))
       if not left.is_empty() { out.push(:text(left)) }

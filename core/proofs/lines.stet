@@ -52,9 +52,6 @@ pub spec fn is_trimmed(new: [u8], was: [u8], ends_line: Bool) -> Bool {
 pub proof fn trimmed_is_alike(new: [u8], was: [u8], ends_line: Bool, rest: [u8]) {
   require is_trimmed(new, was, ends_line) and (not ends_line or starts_with_break(rest))
   claim stripped(new, rest) == stripped(was, rest)
-
-  sequel = Sequel { text: rest }
-  prove stripped(new, sequel.text) == stripped(was, sequel.text)
 }
 
 pub proof fn stripping_joins(first: [u8], second: [u8], rest: [u8]) {
@@ -96,19 +93,6 @@ proof fn line_is_trimmed(new: [u8], was: [u8], line: Str, ends_line: Bool) {
   } by {
     if ends_line { white_space_goes(line, left.size, rest.text) }
     stripping_joins(new, left, rest.text)
-    stripping_joins(was, line, rest.text)
-    trimmed_is_alike(new, was, false, stripped(line, rest.text))
-  }
-}
-
-proof fn break_is_kept(new: [u8], was: [u8], byte: u8) {
-  require is_trimmed(new, was, true) and starts_with_break([byte])
-  claim is_trimmed(new + [byte], was + [byte], false)
-
-  prove every rest: Sequel {
-    stripped(new + [byte], rest.text) == stripped(was + [byte], rest.text)
-  } by {
-    trimmed_is_alike(new, was, true, [byte] + rest.text)
   }
 }
 

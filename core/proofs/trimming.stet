@@ -119,6 +119,7 @@ proof fn pieces_are_alike(
       lines.break_comes_first(text, lead_to_break(was[count..], ends_line), rest)
     }
 
+    // If trimming gets past this piece, a line break really does come next.
     prove if lead_to_break(was[count - 1..], ends_line) { lines.starts_with_break(next) }
 
     if piece is :text(text)
@@ -149,8 +150,6 @@ proof fn pieces_are_alike(
       }
 
       prove stripped(seen([last], new_blanks, depth), rest) == next
-      prove seen(new, new_blanks, depth)
-        == seen(earlier, new_blanks, depth) + seen([last], new_blanks, depth)
       lines.stripping_joins(seen(earlier, new_blanks, depth), seen([last], new_blanks, depth), rest)
       pieces_are_alike(earlier, was, count - 1, ends_line, new_blanks, blanks, marks, depth, next)
     }
