@@ -64,7 +64,8 @@ dropped without complaint, even if a snippet further in exposed it.
   `number`, `name`, `range`, `mirrors` and `options`. Positions count `:bytes`, `:utf16` units or
   `:code_points`.
 - Both then take an optional `Layout { indent: "  ", spaces_per_tab: 4, line_ending: :crlf }`. Leave
-  out `indent` for an editor that expands snippet text, since it indents by itself.
+  out `indent` for an editor that expands snippet text, since it indents by itself. Add
+  `trim_line_ends: true` to [trim the ends of lines](#trimming).
 
 A snippet, default or option of several lines is indented like the line that it's placed on. A mirror
 isn't: it has its blank's text, indentation and all.
@@ -75,6 +76,26 @@ the text as the user first sees it. So a tab in the middle of a line of code sta
 - A blank or a mirror counts as the text that it starts out with, and a choice as its first option.
 - A default is judged at its blank's own place, and an option as if it had been chosen. A mirror
   copies its blank, tabs and all.
+
+## Trimming
+With `Layout { trim_line_ends: true }`, both outputs lose the spaces and tabs that come just before a
+line break. It's off by default. It's judged on the text as the user first sees it, after the rest of
+the layout, and positions count what's left.
+
+| Parts | Trimmed snippet text |
+|-|-|
+| `:text("// "), :insert(empty), :text("\n")` | `//\n$0` |
+| `:blank("a", "TODO: "), :text(" \n")` | `${1:TODO:}\n$0` |
+| `:text("return "), :blank("a", ""), :text(" \n")` | `return $1\n$0` |
+
+- The white space may come from texts, inserted snippets, defaults or added indentation. A default may
+  end up empty.
+- Trimming works back from the line break, and halts at the cursor, or at the start of a blank or a
+  mirror, since the user may put something there.
+- A choice or a variable counts as one letter. Options, fallbacks and values aren't trimmed.
+- The last line isn't trimmed, since the file's own text may follow it.
+- A mirror still copies its blank. So **a mirrored default loses its last spaces only if they end a
+  line at the blank and at every mirror.** Otherwise they stay in all of those places.
 
 ## Variables
 This wraps the selection in `try`:
@@ -164,9 +185,14 @@ place is only tested.
 - Laying out a variable leaves the indentation, and the judging of later tabs, the same whatever it
   shows. That the finished text around it is then the same is only tested.
 
+**Trimming** (the terms are in core/proofs/trimming.stet)
+- In the laid-out snippet's text, with every mirror spelled out, trimming changes nothing but spaces
+  and tabs that end a line. Which of those go and which stay is only tested. So is writing that text
+  to each output, and that nothing is trimmed with the setting off.
+
 ## What isn't
-- The text itself, with its options, values, fallbacks, indentation, tabs and line endings, is tested
-  character for character against a model, on thousands of random snippets and layouts.
+- The text itself, with its options, values, fallbacks, indentation, tabs, line endings and trimming,
+  is tested character for character against a model, on thousands of random snippets and layouts.
 - That snippet text has the same text, ranges and mirrors as plain text is tested on random snippets
   too, with a stand-in editor. Both it and core/grammar.stet are our own readings of the protocol.
   No real editor was tried.
@@ -176,7 +202,8 @@ place is only tested.
 
 ## Size
 There's no set limit. A million blanks with a mirror each take about 1.5 s and 850 MB. With a
-variable in each, that's about 4 s and 1.2 GB. A selection of 100 MB takes half a second.
+variable in each, that's about 4 s and 1.2 GB. A selection of 100 MB takes half a second. Trimming
+two million lines adds about a second.
 - Fallbacks nested 100,000 deep work.
 - Defaults nested 100,000 deep work. By 250,000 the stack overflows, which is a panic, and may only
   come when the snippet is written out. So does a chain of a million that each mirror the next.
