@@ -153,28 +153,29 @@ several lines in its own way.
 These hold for every call that ends without a panic, with any parts, layout and values.
 
 **Building a snippet** (the terms are in core/outline.stet and core/refusals.stet)
-- Two places share a stop just if a mirror or a link asked for that. So blanks of different snippets
-  are never linked by having the same name, or by coming from the same snippet.
+- Two places share a stop if a mirror or a link asked for that, and never otherwise. So using a name
+  in two snippets links nothing, and nor does inserting a snippet twice.
 - Blanks are put in visiting order, and the final cursor is chosen, as described above.
 - No default in the snippet contains its own mirror, even by way of other blanks or links. A
   circle through a blank that the parts declare or expose is refused even if a link drops it.
 - Every name that accepted parts declare or expose is the name of a stop.
 - Parts with any of the other problems above are refused.
-- Parts are refused only for a problem that they really have, by a name that's at fault. A blank
-  that's reported as dropped has no place in the text. That it's always an exposed one is only
-  tested.
+- Parts are refused only for a problem that they really have, and any name in the `Problem` is one
+  that's at fault. For `:exposed_blank_dropped`, it's proved that the blank was dropped, and only
+  tested that it was exposed.
 
-Those are about the snippet as it's stored. That each output then writes every stop at its right
-place is only tested.
+Those are about the snippet as it's stored. Where each stop and the cursor then stand in an output is
+only tested, with or without trimming. So is which of a stop's places is the blank, and which are its
+mirrors.
 
 **Snippet text**, as it's read by the protocol's grammar (core/grammar.stet)
-- It's well formed, has exactly one final cursor, and has stops 1, 2, 3 and so on with no gap, one
-  for each blank. Any variable in it has one of the names above.
+- It's well formed, has exactly one final cursor, and has all of the snippet's stops, numbered 1, 2,
+  3 and so on with no gap. Any variable in it has one of the names above.
 - An escaped text or option reads back as it was written, and doesn't change what follows it. That
   all of the author's texts and options get that far is only tested.
 
 **Plain text**, in bytes, UTF-16 units and code points
-- Its stops have those same numbers, and their blanks' names.
+- Its stops have those same numbers, and any names that the outermost snippet declared or exposed.
 - Its ranges and its cursor lie within the text.
 - Every range that's listed as a mirror holds the same text as its blank's range. That every mirror
   is listed is only tested.
@@ -182,13 +183,14 @@ place is only tested.
 **Variables**
 - `variables()` lists just those in the snippet as it's stored, each once and in order. That those
   are the ones in its snippet text is only tested.
-- Laying out a variable leaves the indentation, and the judging of later tabs, the same whatever it
-  shows. That the finished text around it is then the same is only tested.
+- What a variable shows doesn't change the text around it. Just one part of that is proved: it can't
+  change the indentation that's handed on to what follows. The rest is only tested, including which
+  later tabs become spaces.
 
 **Trimming** (the terms are in core/proofs/trimming.stet)
-- In the laid-out snippet's text, with every mirror spelled out, trimming changes nothing but spaces
-  and tabs that end a line. Which of those go and which stay is only tested. So is writing that text
-  to each output, and that nothing is trimmed with the setting off.
+- In the text that the user first sees, mirrors included, the trimming step changes nothing but
+  spaces and tabs that end a line. It's only tested that it removes the right ones and adds none,
+  that each output then has that text, and that nothing is trimmed with the setting off.
 
 ## What isn't
 - The text itself, with its options, values, fallbacks, indentation, tabs, line endings and trimming,
