@@ -17,6 +17,7 @@
 11. Values change only what stands in the variables' own places, and in mirrors of those. Whatever the values, I get the same stops, mirrors and cursor, amid the same text of my own.
 12. A value arrives whole, apart from indentation and line endings, and is never read as a stop or a variable.
 13. Trimming removes nothing but spaces and tabs that end a line.
+14. A snippet of just the selection gives back each line that has anything but spaces and tabs exactly as it was, apart from its line ending, with any layout.
 
 ## Other rules
 - Snippet text is in the dialect of the Language Server Protocol and VS Code. TextMate's backticks mean nothing there, so they aren't escaped. Transforms aren't offered.
@@ -36,7 +37,7 @@
 - A variable isn't a stop. It has one of the editor's 18 names, and a fallback of only texts and variables, which it shows if its value is missing or empty. If both the name and the fallback are wrong, it's refused for the name.
 - A fallback is laid out like a default. So is a value, but its tabs are never replaced. To everything around it, a variable is one letter, even through a blank or a mirror.
 - CR LF and a lone CR in a value are line breaks too. A CR and an LF on either side of a variable's start or end are two breaks.
-- Each line of the selection after the first loses the longest start that it shares with the layout's `indent`, in whole characters. If that leaves nothing, it's an empty line.
+- A line of the selection after the first is an empty line if it's empty, or is only spaces and tabs that the layout's `indent` starts with. If it starts with the whole `indent` and has more after that, it loses the `indent` and is then indented. Any other arrives exactly as it is, apart from its line ending.
 - A snippet lists just the variables that are in its snippet text, each once, in ASCII order.
 - Trimming is off unless I ask for it, and comes after the rest of the layout. It works back from each line break in the text as it's first seen, and halts at the cursor, or at the start of a blank or a mirror. So the last line isn't trimmed.
 - To trimming, a choice or a variable is one letter, even through a mirror. Options, fallbacks and values aren't trimmed, and nor is the indentation that they're given.

@@ -15,6 +15,8 @@ type Node =
   | line_break(Int)
   | variable(Text)
   | tab_in_value
+  // The break before a line of the selection that arrives as it is.
+  | unindented_break
 
 type Token = char(Char) | open(Text) | close | variable_end
 type Refusal = own_mirror | link_to_nothing | names_lost(List<Text>)
@@ -118,7 +120,7 @@ fn Model.read_variable(edit self, name: Str, fallback: [Step], edit reading: Rea
   var shown = @read(steps, edit reading, in_default: true)
   id = "variable {@contents.size}"
   if not value.is_empty() {
-    if name == "TM_SELECTED_TEXT" { shown = unindented(shown, nodes_of(@indent)) }
+    if name == "TM_SELECTED_TEXT" { shown = as_selected(shown, nodes_of(@indent)) }
     shown = shown.map(node => if node == :char('\t') { Node.tab_in_value } else { node })
   }
 
@@ -126,15 +128,17 @@ fn Model.read_variable(edit self, name: Str, fallback: [Step], edit reading: Rea
   :variable(id)
 }
 
-fn unindented(nodes: [Node], indent: [Node]) -> List<Node> {
-  var out = List<Node>(), to_lose = List<Node>()
-  for node in nodes {
-    if node is not :char('\n') and to_lose.pop() == node { continue }
-    to_lose = if node is :char('\n') { indent.reversed() } else { [] }
-    out.push(node)
+fn as_selected(nodes: [Node], indent: [Node]) -> List<Node> {
+  last_break = nodes.find_last_where(node => node is :char('\n')) else return nodes
+  earlier = as_selected(nodes[..last_break], indent)
+  line = nodes[last_break + 1..]
+  if line.all(node => node is :char(' ' | '\t')) and indent.first_items(line.size) == line {
+    earlier + [Node.char('\n')]
+  } else if line.size > indent.size and line[..indent.size] == indent {
+    earlier + [Node.char('\n')] + line[indent.size..]
+  } else {
+    earlier + [Node.unindented_break] + line
   }
-
-  out
 }
 
 // A blank that has lost its place takes that of its first mirror, in the body if there's one there.
@@ -170,6 +174,11 @@ fn Model.indented(edit self, nodes: [Node], before: [Node]) -> List<Node> {
         out.push(:char('\n'))
         empty_line_at = out.size
         out.extend(if node is :line_break(number) { indents[number] } else { last_indent(before) })
+      }
+      :unindented_break => {
+        if empty_line_at is some(start) { out.truncate(start) }
+        out.push(node)
+        empty_line_at = none
       }
       else => {
         if node is (:blank(id) | :variable(id))
@@ -223,8 +232,10 @@ fn laid_out(nodes: [Node], layout: Layout) -> List<Node> {
   var out = List<Node>()
   for at, node in nodes {
     out.append(match node {
-      :char('\n') if nodes.get(at + 1) == :char('\n') => nodes_of(line_ending)
+      :char('\n') if nodes.get(at + 1) is some(:char('\n') | :unindented_break) =>
+        nodes_of(line_ending)
       :char('\n') => nodes_of(line_ending + layout.indent)
+      :unindented_break => nodes_of(line_ending)
       else => [node]
     })
   }
@@ -314,6 +325,7 @@ fn Model.unfold(self, nodes: [Node], inside: List<Text>) -> List<Token> fails Re
     match node {
       :char(char) => tokens.push(:char(char))
       :tab_in_value => tokens.push(:char('\t'))
+      :unindented_break => tokens.push(:char('\n'))
       :start(_) | :line_break(_) => {}
       :variable(id) => {
         tokens.append(@unfold(@contents[id][0], inside))

@@ -1,5 +1,6 @@
 // The selection, whose later lines already have the file's indentation.
 import snippets { Layout, Part, Plain, Range, Snippet }
+import ./recipes
 
 const selection = Part.variable("TM_SELECTED_TEXT", [])
 
@@ -47,4 +48,69 @@ test "the selection has its own rule in a fallback, and the variable around it d
   snippet = Snippet([:variable("CLIPBOARD", [selection])])
   plain = snippet.to_plain(:bytes, Layout { indent: "  " }, Map.of_pairs([(name, "a\nb")]))
   expect plain.text == expected
+}
+
+fn lines_of(text: Str) -> List<Text> {
+  text.replace("\r\n", "\n").replace("\r", "\n").split('\n').map(line => copy line)
+}
+
+fn visible(text: Str) -> Text { text.replace(" ", "").replace("\t", "") }
+
+fn line_break(layout: Layout) -> Text {
+  if layout.line_ending is :crlf { "\r\n" } else { "\n" }
+}
+
+fn expect_given_back(value: Text, layout: Layout) {
+  text = with_selected(value, [selection], layout).text
+  shown = text.split_text(line_break(layout)).map(line => copy line)
+  for at, line in lines_of(value) {
+    if visible(line) != "" { expect shown[at] == line }
+  }
+}
+
+test "just the selection gives back each line that isn't blank" (line: Text, layout: Layout) {
+  for size in 0..=layout.indent.size {
+    start = layout.indent.first_bytes(size)
+    expect_given_back("{start}{line}\n{start}\r\n{start}{line}", layout)
+  }
+}
+
+test "just the selection gives back random lines that are much like the indent" {
+  for seed in 0..4000 {
+    layout = Layout { ..recipes.draw_layout(u64(seed)), trim_line_ends: seed % 3 == 0 }
+    for _, value in recipes.draw_values(u64(seed), layout.indent) {
+      expect_given_back(value, layout)
+    }
+  }
+}
+
+test "wherever a value stands, its lines gain or lose nothing but indentation" {
+  var checked = 0
+  for seed in 0..2000 {
+    snippet = recipes.build(recipes.draw_ragged(u64(seed))) catch _ { continue }
+    layout = Layout { ..recipes.draw_layout(u64(seed)), trim_line_ends: seed % 5 < 2 }
+
+    // Nothing that's drawn has a < or a > of its own, so those show where each value is.
+    values = Map.of(
+      recipes.draw_values(u64(seed), layout.indent).entry_list(),
+      entry => (copy entry.key, "<{entry.key}={entry.value}>"),
+    )
+
+    text = snippet.to_plain(:bytes, layout, values).text
+    for place in text.split('<').list()[1..] {
+      name = place.cut('=').0
+      expect_whole("<{place.cut('>').0}>", name, values[name], layout)
+      checked += 1
+    }
+  }
+
+  expect checked > 2000
+}
+
+fn expect_whole(shown: Str, name: Str, value: Str, layout: Layout) {
+  // The selection comes from the file, so only other values need the file's indent.
+  indent = if name == "TM_SELECTED_TEXT" { "" } else { layout.indent }
+  lines = lines_of(value)
+  later = lines[1..].map(line => if line == "" { line } else { indent + line })
+  expect visible(shown) == visible(([lines[0]] + later).join(line_break(layout)))
 }
