@@ -141,8 +141,12 @@ once, in ASCII order. It includes those in fallbacks, and leaves out those that 
 
 - A fallback is laid out like a default. A value is indented and gets its line endings in the same
   way, but its tabs are never replaced.
-- Each line of the selection after the first loses, beforehand, the longest start that it shares with
-  the layout's `indent`.
+- The selection comes from the file, so each of its lines after the first has a rule of its own:
+  - If it's empty, or is only spaces and tabs that the layout's `indent` starts with, it's an empty
+    line.
+  - If it starts with the whole `indent` and has more after that, it loses the `indent` and is then
+    indented.
+  - Any other line arrives exactly as it is, apart from its line ending.
 - To everything around it, a variable counts as one letter, even through a blank or a mirror. So its
   line is indented even if it shows nothing, and a tab after it stays a tab.
 

@@ -44,7 +44,7 @@ pub fn apply(layout: Layout, template: Template, values: Map<Text, Text>) -> Tem
   var fitter = Fitter {
     expander: layout.spaces_per_tab.map(width => Expander(width, template.blanks)),
     indenter: Indenter(layout.indent, if layout.line_ending is :crlf { "\r\n" } else { "\n" }),
-    values: variables.prepare(values, layout.indent),
+    values: variables.prepare(values),
     fitted: template.blanks,
   }
 
@@ -116,7 +116,12 @@ fn Fitter.fit_variable(edit self, variable: Variable) -> Variable {
   fallback: List<Segment> = if @values.get(variable.name) is some(value) {
     // A value is the user's own text, so its tabs are never replaced.
     var text = ""
-    @indenter.write(value, edit text)
+    if variable.name is :selection {
+      @indenter.write_selection(value, edit text)
+    } else {
+      @indenter.write(value, edit text)
+    }
+
     @indenter.flush(edit text)
     [:text(text)]
   } else {

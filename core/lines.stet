@@ -44,6 +44,33 @@ pub fn Indenter.write(edit self, text: Str, edit out: Text) {
   }
 }
 
+// Writes the selection, whose later lines come with the file's own indentation.
+pub fn Indenter.write_selection(edit self, text: Str, edit out: Text) {
+  claim @keeps_margin(old self)
+
+  (first, later) = text.cut('\n')
+  @write(first, edit out)
+  for line in (later else return).split('\n') {
+    @break_line(edit out)
+    @write_selected_line(line, edit out)
+  }
+}
+
+fn Indenter.write_selected_line(edit self, line: Str, edit out: Text) {
+  file_indent = @indent[..@margins[0]]
+  if file_indent.starts_with(line) and line.trim_start_chars(indenting).is_empty() { return }
+
+  if line.strip_prefix(file_indent) is some(rest) and not rest.is_empty() {
+    @flush(edit out)
+    out.add(rest)
+  } else {
+    // Indenting this line could pull it into a block that it had left.
+    out.add(line)
+  }
+
+  @progress = :past_indent
+}
+
 fn Indenter.break_line(edit self, edit out: Text) {
   out.add(@line_break)
   @return_to_margin()
@@ -80,26 +107,6 @@ fn Indenter.return_to_margin(edit self) {
 }
 
 pub fn with_line_feeds(text: Str) -> Text { text.replace("\r\n", "\n").replace("\r", "\n") }
-
-// Takes from each line after the first the longest start that it shares with `indent`.
-pub fn without_indent(text: Str, indent: Str) -> Text {
-  var out = "", is_first = true
-  for line in text.split('\n') {
-    if not is_first { out.push('\n') }
-    out.add(if is_first { line } else { line.trim_prefix(shared_start(line, indent)) })
-    is_first = false
-  }
-
-  out
-}
-
-fn shared_start(line: Str, indent: Str) -> Str {
-  var size = 0
-  while size < line.size and indent.get(size) == line[size] { size += 1 }
-
-  // Two different characters may begin with the same byte, which this leaves out.
-  line.first_bytes(size)
-}
 
 // Removes the spaces and tabs just before each line break, and the last ones if they end a line
 // too.

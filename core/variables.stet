@@ -52,14 +52,11 @@ pub spec fn Variable.uses(self, name: Text) -> Bool {
 }
 
 // Returns the values that variables will show, ready to be indented.
-pub fn prepare(given: Map<Text, Text>, indent: Str) -> Map<Name, Text> {
+pub fn prepare(given: Map<Text, Text>) -> Map<Name, Text> {
   var values = Map<Name, Text>()
   for spelling, value in given {
     if Name.from_spelling(spelling) is some(name) and not value.is_empty() {
-      text = lines.with_line_feeds(value)
-
-      // A selection already carries the file's indentation.
-      values[name] = if name is :selection { lines.without_indent(text, indent) } else { text }
+      values[name] = lines.with_line_feeds(value)
     }
   }
 

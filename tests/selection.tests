@@ -50,6 +50,24 @@ test "the selection has its own rule in a fallback, and the variable around it d
   expect plain.text == expected
 }
 
+test "a selected line of white space is emptied, moved or left, by how it matches the indent" {
+  (line, in_middle, at_end) = each(
+    ("", "", "  \t"),
+    (" ", "", "  \t"),
+    ("  ", "", "  \t"),
+    ("   ", "  \t ", "  \t "),
+    (" \t", " \t", " \t"),
+  )
+
+  plain = with_selected("a\n{line}\n{line}", [:text("\t"), selection], Layout { indent: "  " })
+  expect plain.text == "\ta\n{in_middle}\n{at_end}"
+}
+
+test "an empty line stays empty before a selected line that lacks the indent" {
+  plain = with_selected("a\n\nb", [:text("\t"), selection], Layout { indent: "  " })
+  expect plain.text == "\ta\n\nb"
+}
+
 fn lines_of(text: Str) -> List<Text> {
   text.replace("\r\n", "\n").replace("\r", "\n").split('\n').map(line => copy line)
 }

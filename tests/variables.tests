@@ -165,11 +165,11 @@ fn shown(name: Str, indent: Str, value: Str) -> Text {
   Snippet([variable(name)]).to_plain(:bytes, Layout { indent }, values_of([(name, value)])).text
 }
 
-test "the selection's later lines lose the characters that they share with the indent" {
-  expect shown("TM_SELECTED_TEXT", "\t ", "\t a\n\t  b\n\tc\n \td") == "\t a\n\t  b\n\t c\n\t  \td"
+test "the selection's later lines stay as they are, unless they're only the indent's white space" {
+  expect shown("TM_SELECTED_TEXT", "\t ", "\t a\n\t  b\n\tc\n \td") == "\t a\n\t  b\n\tc\n \td"
   expect shown("TM_SELECTED_TEXT", "  ", "a\r  \n \r\n  b") == "a\n\n\n  b"
-  expect shown("TM_SELECTED_TEXT", "// ", "a\n//b") == "a\n// b"
-  expect shown("TM_SELECTED_TEXT", " é", "a\n è\n éb") == "a\n éè\n éb"
+  expect shown("TM_SELECTED_TEXT", "// ", "a\n//b") == "a\n//b"
+  expect shown("TM_SELECTED_TEXT", " é", "a\n è\n éb") == "a\n è\n éb"
 }
 
 test "no other value loses its indent, and nor does the selection's fallback" {
