@@ -190,6 +190,9 @@ mirrors.
 - What a variable shows doesn't change the text around it. Just one part of that is proved: it can't
   change the indentation that's handed on to what follows. The rest is only tested, including which
   later tabs become spaces.
+- The step that writes one of the selection's later lines loses none of its characters, if the line
+  has anything but spaces and tabs. It's only tested that every line gets that far, which lines are
+  indented and by what, and that other values arrive whole.
 
 **Trimming** (the terms are in core/proofs/trimming.stet)
 - In the text that the user first sees, mirrors included, the trimming step changes nothing but

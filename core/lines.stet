@@ -57,6 +57,14 @@ pub fn Indenter.write_selection(edit self, text: Str, edit out: Text) {
 }
 
 fn Indenter.write_selected_line(edit self, line: Str, edit out: Text) {
+  proved require @progress is :empty
+
+  // A line that isn't blank loses nothing. At most it gains the snippet's own indentation, just
+  // after the file's.
+  claim if any byte in line.bytes { byte is not (' ' | '\t') } {
+    out.bytes == (old out).bytes + line.bytes or (old self).is_indented(out, old out, line)
+  }
+
   file_indent = @indent[..@margins[0]]
   if file_indent.starts_with(line) and line.trim_start_chars(indenting).is_empty() { return }
 

@@ -1,5 +1,6 @@
-// Terms for the claim that what a variable shows has no effect on the lines around it, and the
-// proof that trimming one text removes only white space that ends a line.
+// Terms for the claims that what a variable shows has no effect on the lines around it, and that a
+// selected line loses nothing. Then the proof that trimming one text removes only white space that
+// ends a line.
 
 part of lines
 
@@ -17,6 +18,15 @@ pub spec fn Indenter.keeps_margin(self, was: Indenter) -> Bool {
     } else {
       true
     }
+}
+
+// Says whether `out` is `before` and then the whole line, with the snippet's own indentation put
+// in after the file's.
+spec fn Indenter.is_indented(self, out: [u8], before: [u8], line: [u8]) -> Bool {
+  @margins.first() is some(size)
+    and size <= min(line.size, @indent.size)
+    and line[..size] == @indent.bytes[..size]
+    and out == before + line[..size] + @indent.bytes[size..] + line[size..]
 }
 
 // Puts a text before `rest`, leaving out each space or tab that would come just before a line
