@@ -210,6 +210,9 @@ mirrors.
   that a call never panics, or that it ends.
 
 ## Size
+**These sizes hold for native builds.** A JavaScript or WebAssembly build has a much smaller stack,
+and can panic by the time that defaults or fallbacks are nested 2,000 deep.
+
 There's no set limit. A million blanks with a mirror each take about 1.5 s and 850 MB. With a
 variable in each, that's about 4 s and 1.2 GB. A selection of 100 MB takes half a second. Trimming
 two million lines adds about a second.

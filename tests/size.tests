@@ -1,5 +1,12 @@
 // Snippets far larger than anyone would type, which a program might still generate.
-import snippets { Layout, Part, Snippet }
+import snippets { Layout, Part, Range, Snippet }
+
+const every_setting = Layout {
+  indent: " ",
+  spaces_per_tab: 2,
+  line_ending: :crlf,
+  trim_line_ends: true,
+}
 
 test "a snippet can hold 20,000 others, each linked to it" {
   row = Snippet([:blank("table", ""), :text(".\n"), :blank("column", "c")])
@@ -22,6 +29,21 @@ test "defaults can be nested 2,000 deep, and a mirror at the bottom is still fou
 
   expect Snippet(harmless).to_plain(:bytes).stops.size == 2000
   expect Snippet(circular) fails :contains_own_mirror("1999")
+}
+
+test "defaults can be nested 100,000 deep, in both outputs" {
+  (layout, text) = each((Layout {}, "a \n\tb"), (every_setting, "a\r\n   b"))
+  depth = 100_000
+  var parts: List<Part> = [:text("a \n\tb")]
+  for level in 0..depth { parts = [:nested("{level}", parts)] }
+
+  snippet = Snippet(parts)
+  starts = List.filled_by(depth, level => "$\{{level + 1}:").join("")
+  expect snippet.to_snippet_text(layout) == starts + text + "}".repeat(depth) + "$0"
+
+  plain = snippet.to_plain(:bytes, layout)
+  expect plain.text == text and plain.stops.size == depth
+  expect plain.stops.all(stop => stop.range == Range { start: 0, end: text.size })
 }
 
 test "a chain of mirrors that doubles at each link is checked without being written out" {
@@ -69,6 +91,20 @@ test "fallbacks can be nested 2,000 deep, and each add to a value's indentation"
   expect snippet.variables() == ["CLIPBOARD", "TM_FILENAME"]
   expect snippet.to_plain(:bytes, values: Map.of_pairs([("CLIPBOARD", "a\nb")])).text
     == "{indent}a\n{indent}b"
+}
+
+test "fallbacks can be nested 100,000 deep, in both outputs" {
+  (layout, text) = each((Layout {}, "a\n\tb"), (every_setting, "a\r\n   b"))
+  depth = 100_000
+  var parts: List<Part> = [:variable("TM_SELECTED_TEXT", [:text("a\n\tb")])]
+  for _ in 0..depth { parts = [:variable("CLIPBOARD", parts)] }
+
+  snippet = Snippet(parts)
+  expect snippet.variables() == ["CLIPBOARD", "TM_SELECTED_TEXT"]
+  expect snippet.to_snippet_text(layout)
+    == "$\{CLIPBOARD:".repeat(depth) + "$\{TM_SELECTED_TEXT:{text}}" + "}".repeat(depth) + "$0"
+  expect snippet.to_plain(:bytes, layout).text == text
+  expect snippet.to_plain(:bytes, layout, Map.of_pairs([("TM_SELECTED_TEXT", "s")])).text == "s"
 }
 
 test "a variable under a doubling chain of mirrors is found without writing the chain out" {
