@@ -153,6 +153,50 @@ once, in ASCII order. It includes those in fallbacks, and leaves out those that 
 **The two outputs need agree only for values of one line,** since an editor indents a value of
 several lines in its own way.
 
+### Wrapping whole lines
+The package can't know where a selection starts, so its first line never loses the `indent`. **If you
+pass whole lines as they are, the first is indented too far.** Their final line break also leaves a
+line of only white space, even with trimming.
+
+So first narrow the range that you replace, to leave out the selection's leading white space and its
+final line break. Then pass that line's indentation as the `indent`:
+```stet
+import scope/snippets { Layout, Snippet }
+
+fn main() {
+  wrap = Snippet([
+    :text("try:\n  "),
+    :variable("TM_SELECTED_TEXT", []),
+    :text("\nfinally:\n  "),
+    :blank("cleanup", "pass"),
+  ])
+
+  // The user has selected the whole lines "  a()\n  b()\n".
+  file = "def f():\n  a()\n  b()\nf()"
+  var start = 9, end = 21
+
+  // Narrow that to "a()\n  b()".
+  end = start + file[start..end].trim_suffix("\n").trim_suffix("\r").size
+  start = end - file[start..end].trim_start().size
+  indent = file[(file[..start].find_last('\n') else -1) + 1..start]
+
+  var values = Map<Text, Text>()
+  values["TM_SELECTED_TEXT"] = file[start..end]
+  plain = wrap.to_plain(:bytes, Layout { indent }, values)
+  Console.print(file[..start] + plain.text + file[end..])
+}
+```
+It prints:
+```python
+def f():
+  try:
+    a()
+    b()
+  finally:
+    pass
+f()
+```
+
 ## What's proved
 These hold for every call that ends without a panic, with any parts, layout and values.
 

@@ -68,6 +68,22 @@ test "an empty line stays empty before a selected line that lacks the indent" {
   expect plain.text == "\ta\n\nb"
 }
 
+fn try_finally() -> List<Part> {
+  [:text("try:\n  "), selection, :text("\nfinally:\n  "), :blank("cleanup", "pass")]
+}
+
+test "whole lines keep their first line's indentation and their final break, even with trimming" {
+  layout = Layout { indent: "  ", trim_line_ends: each(false, true) }
+  expect with_selected("  a()\n  b()\n", try_finally(), layout).text
+    == "try:\n      a()\n    b()\n    \n  finally:\n    pass"
+}
+
+test "whole lines are wrapped in line with each other, once the selection is narrowed" {
+  plain = with_selected("a()\n  b()", try_finally(), Layout { indent: "  " })
+  expect plain.text == "try:\n    a()\n    b()\n  finally:\n    pass"
+  expect plain.stops[0].range == Range { start: 36, end: 40 }
+}
+
 fn lines_of(text: Str) -> List<Text> {
   text.replace("\r\n", "\n").replace("\r", "\n").split('\n').map(line => copy line)
 }
