@@ -26,7 +26,7 @@
 - A mirror of several lines is accepted, and keeps its blank's indentation.
 - No size is a limit or a reason to refuse, and the sizes that README.md says work have to work. Snippet text for a doubling chain of mirrors is short and quick, with any layout.
 - CR LF and a lone CR in an author's text are line breaks, and come out as the layout's line ending. A CR LF is one break even if it's divided between two texts that touch, unless they're in different snippets.
-- A line's indentation is its leading spaces and tabs, up to the first other character, stop or variable. What a blank or a variable holds doesn't count towards it. The outermost snippet is taken to begin a line, and an inserted one begins wherever it's placed.
+- A line's indentation is its leading spaces and tabs, up to the first other character, or the end of the first stop or variable. What a blank or a variable holds counts towards it inside that default or fallback, and stops counting after it. The outermost snippet is taken to begin a line, and an inserted one begins wherever it's placed.
 - An empty line isn't indented, unless a stop or a variable starts or ends there, or it's the last line of the output. Trimming may then take that indentation away.
 - The layout's `indent` is left as it's given, whatever the tab width and the line ending.
 - When an option's tabs are judged, an earlier mirror of that same choice still counts as the first option.

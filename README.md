@@ -70,6 +70,11 @@ dropped without complaint, even if a snippet further in exposed it.
 A snippet, default or option of several lines is indented like the line that it's placed on. A mirror
 isn't: it has its blank's text, indentation and all.
 
+**The line after an inserted snippet's final line break is indented like that snippet.** A decorator
+needs that: the text `\t`, an inserted `@cache\n` and the text `def f` give `\t@cache\n\tdef f`. But
+the text `if c:\n\t`, an inserted `a()\n` and the text `b()` put `b()` inside the `if`. To avoid that,
+move the break to the outer text: insert `a()`, and follow it with `\nb()`.
+
 `spaces_per_tab` replaces a tab only if nothing but spaces and tabs comes before it on its line, in
 the text as the user first sees it. So a tab in the middle of a line of code stays a tab.
 - The outermost snippet begins a line, and the layout's `indent` plays no part.

@@ -35,6 +35,16 @@ test "a default can add to the indentation of the line that it starts on" {
   expect plain_text([:text(" "), :nested("a", [:text(" "), :blank("b", "1\n2")])]) == "  1\n  2"
 }
 
+test "a default's or a fallback's white space is indentation inside it, and not after it" {
+  two_lines = Part.insert(Snippet([:text("p\nq")]))
+  expect plain_text([:nested("a", [:text("  "), two_lines])]) == "  p\n  q"
+  expect plain_text([:blank("a", "  "), two_lines]) == "  p\nq"
+
+  inner = Part.variable("TM_FILENAME", [:text("p\nq")])
+  expect plain_text([:variable("CLIPBOARD", [:text("  "), inner])]) == "  p\n  q"
+  expect plain_text([:variable("CLIPBOARD", [:text("  ")]), inner]) == "  p\nq"
+}
+
 test "a mirror on another line has the very same text as its blank" {
   plain = Snippet([:text("  "), :blank("a", "1\n2"), :text("\n\t"), :mirror("a")]).to_plain(:bytes)
   expect plain.text == "  1\n  2\n\t1\n  2"
@@ -93,6 +103,16 @@ test "an empty line stays empty, even if an inserted snippet's last break begins
   statement = Part.insert(Snippet([:text("x = 1\n")]))
   expect plain_text([:text("\{\n\t"), statement, :text("\n}")]) == "\{\n\tx = 1\n\n}"
   expect plain_text([:text("\{\n\t"), statement, statement]) == "\{\n\tx = 1\n\tx = 1\n\t"
+}
+
+test "the line after an inserted snippet's final break is indented like that snippet" {
+  (before, inserted, after, expected) = each(
+    ("\t", "@cache\n", "def f", "\t@cache\n\tdef f"),
+    ("if c:\n\t", "a()\n", "b()", "if c:\n\ta()\n\tb()"),
+    ("if c:\n\t", "a()", "\nb()", "if c:\n\ta()\nb()"),
+  )
+
+  expect plain_text([:text(before), :insert(Snippet([:text(inserted)])), :text(after)]) == expected
 }
 
 test "moving the rest of a line into a snippet of its own changes nothing" {
