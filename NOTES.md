@@ -1,8 +1,5 @@
 # Notes
 
-## Open question
-- What should trimming do with a default's last spaces, if they end a line at the blank but not at one of its mirrors, or the other way round? Trimming one place would break rule 4, and trimming both would break rule 13. So for now they stay in both, and a linter may still flag that line.
-
 ## What must always hold
 1. Tab visits stops 1, 2, 3 and so on, with no number skipped.
 2. The cursor ends up in exactly one place.
@@ -20,7 +17,7 @@
 14. A snippet of just the selection gives back each line that has anything but spaces and tabs exactly as it was, apart from its line ending, with any layout.
 
 ## Other rules
-- Snippet text is in the dialect of the Language Server Protocol and VS Code. TextMate's backticks mean nothing there, so they aren't escaped. Transforms aren't offered.
+- Snippet text is in the dialect of the Language Server Protocol and VS Code. Transforms aren't offered.
 - An inner snippet's cursor is an ordinary stop, unless it's the last outside any default and the outer snippet marks none. Then it's final.
 - The outer default wins a link, and the inner blank becomes its mirror.
 - A mirror of several lines is accepted, and keeps its blank's indentation.

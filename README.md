@@ -59,7 +59,8 @@ It also fails, with `:exposed_blank_dropped(outer)`, if it exposes a blank in a 
 up, and no mirror of that blank is left in the snippet. A blank that these parts don't expose is
 dropped without complaint, even if a snippet further in exposed it.
 
-- `to_snippet_text()` returns the snippet text.
+- `to_snippet_text()` returns the snippet text. **Backticks aren't escaped, so it isn't safe for
+  TextMate,** which runs what's between them as a shell command.
 - `to_plain(unit)` returns the `text`, its `stops` in visiting order, and the `cursor`. A stop has a
   `number`, `name`, `range`, `mirrors` and `options`. Positions count `:bytes`, `:utf16` units or
   `:code_points`.

@@ -94,3 +94,7 @@ tab.
     that blank it does.** A default of two spaces and an inserted `p\nq`, at the start of a line,
     gives `  p\n  q`, where the note as written gives `  p\nq`. The program's answer looks the better
     one, and tests/indentation.tests asks for it, so it's probably the note that should change.
+
+## 2027-01-08, the owner's decisions
+None of the twelve cases is open now. Cases 2 and 9 were faults, and are fixed. The other answers
+stand. README.md now warns of cases 4, 6, 7, 8 and 11, and NOTES.md is corrected for case 12.

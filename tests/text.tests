@@ -15,6 +15,10 @@ test "text that looks like a stop is escaped" {
   expect Snippet([:text(`${1:é} $HOME a|b,c \`)]).to_snippet_text() == `\${1:é\} \$HOME a|b,c \\$0`
 }
 
+test "backticks aren't escaped" {
+  expect Snippet([:text("`date`")]).to_snippet_text() == "`date`$0"
+}
+
 test "a digit after the cursor doesn't join its number" {
   expect Snippet([:cursor, :text(""), :text("7")]).to_snippet_text() == `${0}7`
 }
