@@ -45,3 +45,8 @@ test "an inner cursor is still visited after that snippet's blanks" {
 test "a cursor that's inserted into a default is never final" {
   expect Snippet([:nested("value", [:insert(call())])]).to_snippet_text() == `${1:${2:f}($3)}$0`
 }
+
+test "an inserted digit doesn't join a blank's number, even past an empty snippet" {
+  snippet = Snippet([:blank("a", ""), :insert(Snippet([])), :insert(Snippet([:text("7")]))])
+  expect snippet.to_snippet_text() == `${1}7$0`
+}

@@ -1,5 +1,5 @@
 // Links between the blanks of different snippets.
-import snippets { Link, Part, Snippet }
+import snippets { Link, Part, Range, Snippet, Stop }
 
 fn tag() -> Snippet {
   Snippet([:text("<"), :blank("name", "p"), :text("></"), :mirror("name"), :text(">")])
@@ -123,6 +123,46 @@ test "a blank that moves into a later default keeps its turn, and prefers a plac
   expect Snippet([:blank("a", ""), :insert_linked(Snippet(parts + [Part.mirror("item")]), links)])
       .to_snippet_text()
     == `$1$1${3:get_$2}${2:x}$0`
+}
+
+// Inserts these parts after a blank "v", which their blank "value" gives up its default to mirror.
+fn with_value_linked(inner: [Part]) -> Snippet {
+  Snippet([:blank("v", "0"), :insert_linked(Snippet(inner), [:mirror("value", "v")])])
+}
+
+test "a choice that moves to its first mirror keeps its options" {
+  snippet = with_value_linked([
+    :nested("value", [:choice("unit", ["px", "em"])]),
+    :text(" "),
+    :mirror("unit"),
+    :text(" "),
+    :mirror("unit"),
+  ])
+  expect snippet.to_snippet_text() == `${1:0}$1 ${2|px,em|} $2$0`
+
+  plain = snippet.to_plain(:bytes)
+  expect plain.text == "00 px px"
+  expect plain.stops[1] == Stop {
+    number: 2,
+    name: none,
+    range: Range { start: 3, end: 5 },
+    mirrors: [Range { start: 6, end: 8 }],
+    options: ["px", "em"],
+  }
+}
+
+test "a blank that's mirrored only in defaults moves to the earliest of them" {
+  snippet = with_value_linked([
+    :nested("value", [:blank("item", "x")]),
+    :nested("getter", [:text("get_"), :mirror("item")]),
+    :nested("setter", [:text("set_"), :mirror("item")]),
+  ])
+  expect snippet.to_snippet_text() == `${1:0}$1${3:get_${2:x}}${4:set_$2}$0`
+
+  plain = snippet.to_plain(:bytes)
+  expect plain.text == "00get_xset_x"
+  expect plain.stops[1].range == Range { start: 6, end: 7 }
+  expect plain.stops[1].mirrors == [Range { start: 11, end: 12 }]
 }
 
 fn linked_call(links: List<Link>) -> List<Part> {

@@ -34,3 +34,9 @@ test "defaults that mirror each other are refused, and the failure names one of 
     :nested("b", [:mirror("a")]),
   ]) fails :contains_own_mirror("a")
 }
+
+test "a name can be empty, or look like a stop" {
+  snippet = Snippet([:blank("", "x"), :blank("$1", "y"), :mirror(""), :mirror("$1")])
+  expect snippet.to_snippet_text() == `${1:x}${2:y}$1$2$0`
+  expect snippet.to_plain(:bytes).stops[0].name is some("")
+}

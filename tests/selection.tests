@@ -1,5 +1,5 @@
 // The selection, whose later lines already have the file's indentation.
-import snippets { Layout, Part, Plain, Range, Snippet }
+import snippets { Layout, Part, Plain, Range, Snippet, Unit }
 import ./recipes
 
 const selection = Part.variable("TM_SELECTED_TEXT", [])
@@ -66,6 +66,26 @@ test "a selected line of white space is emptied, moved or left, by how it matche
 test "an empty line stays empty before a selected line that lacks the indent" {
   plain = with_selected("a\n\nb", [:text("\t"), selection], Layout { indent: "  " })
   expect plain.text == "\ta\n\nb"
+}
+
+test "the selection's empty last line gets the indent" {
+  plain = with_selected("a\n", [selection], Layout { indent: "// " })
+  expect (plain.text, plain.cursor) == ("a\n// ", 5)
+}
+
+test "a mirrored selection has its ranges in each unit, with every setting of the layout" {
+  (unit, end, mirror) = each(
+    (Unit.bytes, 17, Range { start: 21, end: 36 }),
+    (Unit.utf16, 14, Range { start: 18, end: 30 }),
+    (Unit.code_points, 13, Range { start: 17, end: 28 }),
+  )
+
+  snippet = Snippet([:text("\t"), :nested("s", [selection]), :text(" \n"), :mirror("s")])
+  layout = Layout { indent: "  ", spaces_per_tab: 2, line_ending: :crlf, trim_line_ends: true }
+  plain = snippet.to_plain(unit, layout, Map.of_pairs([("TM_SELECTED_TEXT", "😀\n  é\nx")]))
+  expect plain.text == "  😀\r\n    é\r\nx\r\n  😀\r\n    é\r\nx"
+  expect plain.stops[0].range == Range { start: 2, end: end }
+  expect plain.stops[0].mirrors == [mirror] and plain.cursor == mirror.end
 }
 
 fn try_finally() -> List<Part> {

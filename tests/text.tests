@@ -36,3 +36,10 @@ test "a CR LF is one line break, even if it's divided between two texts" {
     == "a\n\nb$0"
   expect Snippet([:text("a\r"), :cursor, :text("\nb")]).to_snippet_text() == "a\n$0\nb"
 }
+
+test "a CR LF can be divided by an empty snippet, but not between two snippets" {
+  empty = each(Snippet([]), Snippet([:text("")]), Snippet([:insert(Snippet([]))]))
+  expect Snippet([:text("a\r"), :insert(empty), :text("\nb")]).to_plain(:bytes).text == "a\nb"
+  expect Snippet([:text("a\r"), :insert(Snippet([:text("\nb")]))]).to_plain(:bytes).text == "a\n\nb"
+  expect Snippet([:insert(Snippet([:text("a\r")])), :text("\nb")]).to_plain(:bytes).text == "a\n\nb"
+}

@@ -48,6 +48,12 @@ test "a choice or a variable is one letter" {
     == "a \n// x \ny \n"
 }
 
+test "a value of only white space is neither trimmed nor turned into spaces" {
+  snippet = Snippet([:variable("CLIPBOARD", [:text("none")]), :text("\n")])
+  layout = Layout { ..trimming, spaces_per_tab: 2 }
+  expect snippet.to_plain(:bytes, layout, Map.of_pairs([("CLIPBOARD", "\t ")])).text == "\t \n"
+}
+
 test "a line break in an option or a fallback trims nothing, and their indentation stays" {
   part = each(Part.choice("a", [" \nb \n"]), Part.variable("CLIPBOARD", [:text(" \nb \n")]))
   expect trimmed([:text("\ta "), part, :text(" \n")]) == "\ta  \n\tb \n\t\n"
