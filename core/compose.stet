@@ -191,7 +191,7 @@ fn variable_of(spelling: Str, parts: [Part]) -> Variable fails Problem {
   }
 
   end_text(text, edit fallback)
-  Variable { name, fallback }
+  Variable { name, content: fallback }
 }
 
 fn end_text(text: Str, edit fallback: List<Segment>) {

@@ -84,14 +84,15 @@ fn write_choice(edit out: List<u8>, number: Int, options: [Text]) {
   out.push('}')
 }
 
+// Snippet text is laid out with no values, so the content is always the fallback.
 fn write_variable(edit out: List<u8>, variable: Variable) {
   proved require is_ready(out, [])
   claim scan(out) == settled(scan(old out))
 
   open_variable(edit out, variable.name)
-  if not variable.fallback.is_empty() {
+  if not variable.content.is_empty() {
     out.push(':')
-    for segment in variable.fallback {
+    for segment in variable.content {
       invariant scan(out) == Scan { ..settled(scan(old out)), depth: scan(old out).depth + 1 }
 
       match segment {

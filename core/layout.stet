@@ -35,7 +35,7 @@ type Fitter {
 
 // A blank is laid out at its own place and nowhere else, so its mirrors still match it. The result
 // has no edges, and its texts neither touch nor are empty. Where a variable has a value, that
-// replaces its fallback.
+// becomes its content.
 pub fn apply(layout: Layout, template: Template, values: Map<Text, Text>) -> Template {
   claim result.has_same_stops(template)
   claim if template.is_in_range() { result.is_in_range() }
@@ -49,7 +49,7 @@ pub fn apply(layout: Layout, template: Template, values: Map<Text, Text>) -> Tem
   }
 
   before = fitter.fit_pieces(template.before, template.blanks)
-  fitter.indenter.pass_stop()  // This is the cursor.
+  fitter.indenter.end_indent()  // The cursor stands here.
   after = fitter.fit_pieces(template.after, template.blanks)
   var laid_out = Template {
     before,
@@ -84,7 +84,7 @@ fn Fitter.fit_pieces(edit self, pieces: [Piece], blanks: [Blank]) -> List<Piece>
         out.push(piece)
 
         // allow(may-not-terminate): No blank is inside its own default.
-        if piece is :blank(_) { @fit_blank(index, blanks) } else { @indenter.pass_stop() }
+        if piece is :blank(_) { @fit_blank(index, blanks) } else { @indenter.end_indent() }
       }
     }
 
@@ -105,7 +105,7 @@ fn Fitter.fit_blank(edit self, index: Size, blanks: [Blank]) {
     :choice(options) => :choice(options.map(option => @fit_text(option)))
   }
 
-  @indenter.close_blank()
+  @indenter.close_blank_or_variable()
 }
 
 fn Fitter.fit_variable(edit self, variable: Variable) -> Variable {
@@ -113,23 +113,27 @@ fn Fitter.fit_variable(edit self, variable: Variable) -> Variable {
   claim @indenter.is_past_letter(old @indenter) and @keeps_the_rest(old self)
 
   @indenter.open()
-  fallback: List<Segment> = if @values.get(variable.name) is some(value) {
-    // A value is the user's own text, so its tabs are never replaced.
-    var text = ""
-    if variable.name is :selection {
-      @indenter.write_selection(value, edit text)
-    } else {
-      @indenter.write(value, edit text)
-    }
-
-    @indenter.flush(edit text)
-    [:text(text)]
+  content = if @values.get(variable.name) is some(value) {
+    fit_value(variable.name, value, edit @indenter)
   } else {
-    @fit_fallback(variable.fallback)
+    @fit_fallback(variable.content)
   }
 
-  @indenter.close_blank()
-  Variable { name: variable.name, fallback }
+  @indenter.close_blank_or_variable()
+  Variable { name: variable.name, content }
+}
+
+// A value is the user's own text, so its tabs are never replaced.
+fn fit_value(name: Name, value: Str, edit indenter: Indenter) -> List<Segment> {
+  var text = ""
+  if name is :selection {
+    indenter.write_selection(value, edit text)
+  } else {
+    indenter.write(value, edit text)
+  }
+
+  indenter.flush(edit text)
+  [:text(text)]
 }
 
 fn Fitter.fit_fallback(edit self, fallback: [Segment]) -> List<Segment> {

@@ -10,21 +10,29 @@ pub const breaking = ascii_set("\r\n")
 // An empty line's indentation is held back until there's something to put after it.
 type Progress = empty | in_indent | past_indent
 
-// Follows a snippet's lines from first to last, and indents each but the first.
+// Follows a snippet's lines from first to last, and writes their breaks and indentation. A line
+// that it indents gets the file's indent, and then the snippet's own.
 pub type Indenter {
   line_break: Text,
-  // The current line's indentation, and how far that line has got.
-  indent: Text,
+  // The current line's whole indentation, and how far that line has got.
+  line_indent: Text,
   progress: Progress = :in_indent,
+  // How much of `line_indent` is the file's. It's kept in there so that one copy indents a line.
+  file_indent_size: Size,
   // For each snippet, blank or variable that's open, the size of the indentation that it was placed
-  // at. Every line since then has begun with that, so it's a prefix of `indent`.
+  // at. That much of `line_indent` is kept at each line break, until it's closed.
   margins: List<Size>,
 }
 
-pub fn Indenter.new(indent: Str, line_break: Str) -> Indenter {
-  Indenter { line_break, indent, margins: [indent.size] }
+pub fn Indenter.new(file_indent: Str, line_break: Str) -> Indenter {
+  size = file_indent.size
+  Indenter { line_break, line_indent: file_indent, file_indent_size: size, margins: [size] }
 }
 
+// Returns the layout's `indent`.
+fn Indenter.file_indent(self) -> Str { @line_indent[..@file_indent_size] }
+
+// Writes a text, and indents each line that it begins, unless that stays empty.
 pub fn Indenter.write(edit self, text: Str, edit out: Text) {
   claim @keeps_margin(old self)
 
@@ -38,7 +46,7 @@ pub fn Indenter.write(edit self, text: Str, edit out: Text) {
     out.add(line)
     if @progress is :in_indent {
       content = line.trim_start_chars(indenting)
-      @indent.add(line.first_bytes(line.size - content.size))
+      @line_indent.add(line.first_bytes(line.size - content.size))
       if not content.is_empty() { @progress = :past_indent }
     }
   }
@@ -65,7 +73,7 @@ fn Indenter.write_selected_line(edit self, line: Str, edit out: Text) {
     out.bytes == (old out).bytes + line.bytes or (old self).is_indented(out, old out, line)
   }
 
-  file_indent = @indent[..@margins[0]]
+  file_indent = @file_indent()
   if file_indent.starts_with(line) and line.trim_start_chars(indenting).is_empty() { return }
 
   if line.strip_prefix(file_indent) is some(rest) and not rest.is_empty() {
@@ -89,29 +97,30 @@ fn Indenter.break_line(edit self, edit out: Text) {
 // does whatever comes after the snippet.
 pub fn Indenter.flush(edit self, edit out: Text) {
   if @progress is :empty {
-    out.add(@indent)
+    out.add(@line_indent)
     @progress = :in_indent
   }
 }
 
 // Begins an inserted snippet, a blank or a variable, whose later lines are indented like the
 // current one.
-pub fn Indenter.open(edit self) { @margins.push(@indent.size) }
+pub fn Indenter.open(edit self) { @margins.push(@line_indent.size) }
 
 pub fn Indenter.close_snippet(edit self) { _ = @margins.pop() }
 
-// The user may type over a blank, so what it held has no say in the indentation of what follows.
-// A variable is closed in the same way, so that its value has none either.
-pub fn Indenter.close_blank(edit self) {
+// The user may type over a blank, and a variable may have any value. So what they held has no say
+// in the indentation of what follows.
+pub fn Indenter.close_blank_or_variable(edit self) {
   @return_to_margin()
   _ = @margins.pop()
-  @pass_stop()
+  @end_indent()
 }
 
-pub fn Indenter.pass_stop(edit self) { @progress = :past_indent }
+// No more of this line's white space counts as its indentation.
+pub fn Indenter.end_indent(edit self) { @progress = :past_indent }
 
 fn Indenter.return_to_margin(edit self) {
-  @indent.truncate(@margins.last() else panic("the outermost snippet is never closed"))
+  @line_indent.truncate(@margins.last() else panic("the outermost snippet is never closed"))
 }
 
 pub fn with_line_feeds(text: Str) -> Text { text.replace("\r\n", "\n").replace("\r", "\n") }

@@ -4,7 +4,6 @@ part proofs/trimming
 
 import ./lines { breaking, indenting, stripped }
 import ./template { Blank, Piece, Template, have_same_stops }
-import ./variables
 
 pub fn trim(edit template: Template) {
   claim template.has_same_stops(old template)

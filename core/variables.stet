@@ -24,9 +24,10 @@ pub table Name        | spelling: Str {
   block_comment_end   | "BLOCK_COMMENT_END"
 }
 
-// A fallback has no way to hold a stop, so numbering and links never look inside one. Its texts
-// neither touch nor are empty.
-pub data Variable { name: Name, fallback: List<Segment> }
+// The content is what the variable shows. That's its fallback, until a layout fills in a value. It
+// can't hold a stop, so numbering and links never look inside. Its texts neither touch nor are
+// empty.
+pub data Variable { name: Name, content: List<Segment> }
 pub type Segment = text(Text) | variable(Variable)
 
 pub fn Name.from_spelling(spelling: Str) -> Name? {
@@ -36,19 +37,19 @@ pub fn Name.from_spelling(spelling: Str) -> Name? {
   Name.all.first_where(name => name.spelling == spelling)
 }
 
-// Adds this variable's name, and those in its fallback.
+// Adds this variable's name, and those in its content.
 pub fn Variable.add_names(self, edit names: Set<Text>) {
   claim every name: Text { names.has(name) == ((old names).has(name) or @uses(name)) }
 
   names.add(@name.spelling)
-  for segment in @fallback {
+  for segment in @content {
     if segment is :variable(inner) { inner.add_names(edit names) }
   }
 }
 
 pub spec fn Variable.uses(self, name: Text) -> Bool {
   @name.spelling == name
-    or any segment in @fallback { segment is :variable(inner) and inner.uses(name) }
+    or any segment in @content { segment is :variable(inner) and inner.uses(name) }
 }
 
 // Returns the values that variables will show, ready to be indented.
@@ -63,11 +64,11 @@ pub fn prepare(given: Map<Text, Text>) -> Map<Name, Text> {
   values
 }
 
-// Adds the text of the fallback, where each variable shows its own fallback.
+// Adds the text that this variable shows.
 pub fn Variable.spell_out(self, edit out: Text) {
-  claim out.bytes == (old out).bytes + shown(@fallback)
+  claim out.bytes == (old out).bytes + @shown()
 
-  for segment in @fallback {
+  for segment in @content {
     match segment {
       :text(text) => out.add(text)
       :variable(inner) => inner.spell_out(edit out)
@@ -75,9 +76,9 @@ pub fn Variable.spell_out(self, edit out: Text) {
   }
 }
 
-pub spec fn shown(fallback: [Segment]) -> [u8] {
-  fallback.flat_map(segment => match segment {
+pub spec fn Variable.shown(self) -> [u8] {
+  @content.flat_map(segment => match segment {
     :text(text) => text.bytes
-    :variable(inner) => shown(inner.fallback)
+    :variable(inner) => inner.shown()
   })
 }

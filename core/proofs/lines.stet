@@ -12,9 +12,10 @@ pub spec fn Indenter.is_past_letter(self, was: Indenter) -> Bool {
 // Says whether the same things are open, and the innermost one's margin still has the same text.
 pub spec fn Indenter.keeps_margin(self, was: Indenter) -> Bool {
   @line_break == was.line_break
+    and @file_indent_size == was.file_indent_size
     and @margins == was.margins
-    and if @margins.last() is some(margin) and margin <= was.indent.size {
-      was.indent.bytes[..margin].is_prefix_of(@indent.bytes)
+    and if @margins.last() is some(margin) and margin <= was.line_indent.size {
+      was.line_indent.bytes[..margin].is_prefix_of(@line_indent.bytes)
     } else {
       true
     }
@@ -23,10 +24,10 @@ pub spec fn Indenter.keeps_margin(self, was: Indenter) -> Bool {
 // Says whether `out` is `before` and then the whole line, with the snippet's own indentation put
 // in after the file's.
 spec fn Indenter.is_indented(self, out: [u8], before: [u8], line: [u8]) -> Bool {
-  @margins.first() is some(size)
-    and size <= min(line.size, @indent.size)
-    and line[..size] == @indent.bytes[..size]
-    and out == before + line[..size] + @indent.bytes[size..] + line[size..]
+  size = @file_indent_size
+  size <= min(line.size, @line_indent.size)
+    and line[..size] == @line_indent.bytes[..size]
+    and out == before + line[..size] + @line_indent.bytes[size..] + line[size..]
 }
 
 // Puts a text before `rest`, leaving out each space or tab that would come just before a line

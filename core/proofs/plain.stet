@@ -20,7 +20,7 @@ spec fn unfolded(pieces: [Piece], blanks: [Blank], unit: Unit, depth: Int) -> [I
   before = unfolded(pieces[..pieces.size - 1], blanks, unit, depth)
   match last {
     :text(text) => before + encoded(text, unit)
-    :variable(variable) => before + encoded(variables.shown(variable.fallback), unit)
+    :variable(variable) => before + encoded(variable.shown(), unit)
     :edge(_) => before
     :blank(index) | :mirror(index) => {
       if depth <= 0 or index >= blanks.size { return before }

@@ -21,7 +21,7 @@ spec fn seen(pieces: [Piece], blanks: [Blank], depth: Int) -> [u8] {
   before = seen(pieces[..pieces.size - 1], blanks, depth)
   match last {
     :text(text) => before + text.bytes
-    :variable(variable) => before + variables.shown(variable.fallback)
+    :variable(variable) => before + variable.shown()
     :edge(_) => before
     :blank(index) | :mirror(index) => {
       if depth <= 0 or index >= blanks.size { return before }
