@@ -5,6 +5,7 @@ part proofs/compose, proofs/compose_drops, proofs/compose_links, proofs/compose_
 import ../snippets { Link, Part, Problem }
 import ./cycles
 import ./lines
+import ./literal { Literal }
 import ./numbering
 import ./orphans
 import ./outline { Mark, Outline, Role, Row, Slot, plain_row }
@@ -26,8 +27,8 @@ type Run {
   is_default: Bool,
   pieces: List<Piece> = [],
   cursor: Cursor = :unmarked,
-  // Whether the last thing that was added is a line break that the author wrote as a CR.
-  is_after_cr: Bool = false,
+  // The author's text since the last piece.
+  literal: Literal = Literal(),
 }
 
 // The position of the piece that will become the final cursor. Until then each cursor is an empty
@@ -140,6 +141,8 @@ fn Draft.add_all(edit self, parts: [Part], edit run: Run) fails Problem {
     proof cause_is_kept(parts, at, self, run, old self, old run)
     @add(part, edit run)
   }
+
+  run.end_literal()
 }
 
 fn Draft.add(edit self, part: Part, edit run: Run) fails Problem {
@@ -151,7 +154,7 @@ fn Draft.add(edit self, part: Part, edit run: Run) fails Problem {
 
   // allow(may-not-terminate): It goes only as deep as the author's own parts are nested.
   match part {
-    :text(text) => run.add_text(text)
+    :text(text) => run.literal.add(text)
     :blank(name, default) => @add_blank(name, [:text(default)], edit run)
     :nested(name, default) => @add_blank(name, default, edit run)
     :choice(name, options) => @add_choice(name, options, edit run)
@@ -177,25 +180,20 @@ fn variable_of(spelling: Str, parts: [Part]) -> Variable fails Problem {
   // An editor would make a stop of a name that it doesn't know.
   name = Name.from_spelling(spelling) else fail :unknown_variable(spelling)
 
-  // Texts that touch are joined first, since a CR LF may be divided between them.
-  var fallback = List<Segment>(), text = ""
+  var fallback = List<Segment>(), literal = Literal()
   for part in parts {
     match part {
-      :text(more) => text.add(more)
+      :text(text) => literal.add(text)
       :variable(inner, inner_parts) => {
-        end_text(replace(edit text, ""), edit fallback)
+        if literal.end() is some(text) { fallback.push(:text(text)) }
         fallback.push(:variable(variable_of(inner, inner_parts)))
       }
       else => fail :invalid_fallback(spelling)
     }
   }
 
-  end_text(text, edit fallback)
+  if literal.end() is some(text) { fallback.push(:text(text)) }
   Variable { name, content: fallback }
-}
-
-fn end_text(text: Str, edit fallback: List<Segment>) {
-  if not text.is_empty() { fallback.push(:text(lines.with_line_feeds(text))) }
 }
 
 fn Draft.add_blank(edit self, name: Str, parts: [Part], edit run: Run) fails Problem {
@@ -240,6 +238,10 @@ fn Draft.insert(edit self, take inner: Template, links: [Link], edit run: Run) f
 
   move_to(edit inner, @blanks.size)
   @add_linked(inner.blanks, links)
+
+  // An empty snippet leaves no piece, so the texts on either side of it still touch.
+  if inner.is_empty() { return }
+
   run.add(:edge(:start))
   run.add_pieces(inner.before)
   if inner.is_cursor_marked { run.add_inserted_cursor(@add_unnamed()) }
@@ -329,34 +331,27 @@ fn Draft.add_unnamed(edit self) -> Size {
   @blanks.size - 1
 }
 
-// Adds an author's text, which may begin with the second half of a CR LF.
-fn Run.add_text(edit self, text: Str) {
-  proved require @is_valid()
-  claim @has_gained(old self, plain_row([]))
-
-  if text.is_empty() { return }
-  @add(:text(lines.with_line_feeds(if @is_after_cr { text.trim_prefix("\n") } else { text })))
-  @is_after_cr = text.ends_with("\r")
-}
-
 fn Run.add_pieces(edit self, take pieces: List<Piece>) {
   proved require @is_valid()
   claim @has_gained(old self, plain_row(stops_in(old pieces)))
 
-  for at, piece in take pieces {
-    invariant @has_gained(old self, plain_row(stops_in((old pieces)[..at])))
-
-    @add(piece)
-  }
+  @end_literal()
+  @pieces.append(pieces)
 }
 
 fn Run.add(edit self, take piece: Piece) {
   proved require @is_valid()
   claim @has_gained(old self, plain_row(stops_in([old piece])))
 
-  // Two texts still touch if there's only an empty snippet between them.
-  if piece is not :edge(_) { @is_after_cr = false }
+  @end_literal()
   @pieces.push(piece)
+}
+
+fn Run.end_literal(edit self) {
+  proved require @is_valid()
+  claim @has_gained(old self, plain_row([]))
+
+  if @literal.end() is some(text) { @pieces.push(:text(text)) }
 }
 
 fn Run.add_own_cursor(edit self, index: Size) fails Problem {

@@ -123,7 +123,19 @@ fn Indenter.return_to_margin(edit self) {
   @line_indent.truncate(@margins.last() else panic("the outermost snippet is never closed"))
 }
 
-pub fn with_line_feeds(text: Str) -> Text { text.replace("\r\n", "\n").replace("\r", "\n") }
+// Turns each CR LF and each lone CR into a line feed.
+pub fn with_line_feeds(text: Str) -> Text {
+  var out = "", rest = text
+  out.reserve(text.size)
+  while rest.cut('\r') is (line, some(after)) {
+    out.add(line)
+    out.push('\n')
+    rest = after.trim_prefix("\n")
+  }
+
+  out.add(rest)
+  out
+}
 
 // Removes the spaces and tabs just before each line break, and the last ones if they end a line
 // too.

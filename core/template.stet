@@ -54,6 +54,10 @@ pub fn Blank.pieces(self) -> [Piece] {
   }
 }
 
+pub fn Template.is_empty(self) -> Bool {
+  @before.is_empty() and @after.is_empty() and not @is_cursor_marked
+}
+
 // Returns the variables in the body and in each default, along with those in their fallbacks.
 pub fn Template.variable_names(self) -> Set<Text> {
   claim every name: Text { result.has(name) == @uses_variable(name) }

@@ -35,6 +35,8 @@ test "a CR LF is one line break, even if it's divided between two texts" {
   expect Snippet([:text("a\r"), :text(""), :text("\n"), :text("\nb")]).to_snippet_text()
     == "a\n\nb$0"
   expect Snippet([:text("a\r"), :cursor, :text("\nb")]).to_snippet_text() == "a\n$0\nb"
+  expect Snippet([:text("a\r"), :insert(Snippet([:cursor])), :text("\nb")]).to_snippet_text()
+    == "a\n$0\nb"
 }
 
 test "a CR LF can be divided by an empty snippet, but not between two snippets" {
