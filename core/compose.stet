@@ -6,7 +6,7 @@ import ../snippets { Link, Part, Problem }
 import ./cycles
 import ./lines
 import ./literal { Literal }
-import ./numbering
+import ./numbering { Renumbering }
 import ./orphans
 import ./outline { Mark, Outline, Role, Row, Slot, plain_row }
 import ./refusals { cursor_count, times_named }
@@ -35,6 +35,15 @@ type Run {
 // blank, and those that lose stay that way.
 type Cursor = unmarked | inserted(Size) | own(Size)
 
+// A template that hasn't yet been checked for a cycle or a lost name.
+type Finished {
+  template: Template,
+  // The name of a blank that was dropped from it, if any of those had one.
+  lost_name: Text?,
+  // The index that each of its blanks had in the draft.
+  origins: ProofOnly<List<Size>>,
+}
+
 pub fn compose(parts: [Part]) -> Template fails Problem {
   claim if succeeds {
     cycles.has_no_cycle(result.blanks) and result.is_in_range() and result.reaches_all()
@@ -51,7 +60,7 @@ pub fn compose(parts: [Part]) -> Template fails Problem {
   proof names_are_single(draft, outline.of(parts).slots)
 
   spec drafted = draft
-  (template, lost_name, origins) = draft.finish(body, proof_only(outline.of(parts)))
+  Finished { template, lost_name, origins } = draft.finish(body, proof_only(outline.of(parts)))
   if cycles.find(template.blanks) is some(cycle) {
     proof circle_is_real(cycle, template, outline.of(parts), origins)
 
@@ -72,19 +81,16 @@ pub fn compose(parts: [Part]) -> Template fails Problem {
   template
 }
 
-// Returns the template, a name that was dropped from it if there is one, and the index that each of
-// its blanks had in the draft.
-fn Draft.finish(
-  take self,
-  take body: Run,
-  asked: ProofOnly<Outline>,
-) -> (Template, Text?, ProofOnly<List<Size>>) fails Problem {
+fn Draft.finish(take self, take body: Run, asked: ProofOnly<Outline>) -> Finished fails Problem {
   proved require @holds(asked.slots) and body.is_valid() and body.row() == asked.row
   claim if succeeds {
-    numbering.is_rising(result.2) and outline.is_traced_by(asked, result.0, result.2)
+    numbering.is_rising(result.origins)
+      and outline.is_traced_by(asked, result.template, result.origins)
   }
 
-  claim if succeeds { numbering.is_lost_name(result.1, old @blanks, result.2) }
+  claim if succeeds {
+    numbering.is_lost_name(result.lost_name, old @blanks, result.origins)
+  }
 
   claim if succeeds {
     every name: Text { not refusals.is_unknown(asked.slots, name) }
@@ -95,7 +101,9 @@ fn Draft.finish(
   }
 
   claim if succeeds {
-    result.0.is_in_range() and have_distinct_names(result.0.blanks) and result.0.places_all()
+    result.template.is_in_range()
+      and have_distinct_names(result.template.blanks)
+      and result.template.places_all()
   }
 
   spec draft = self
@@ -103,10 +111,10 @@ fn Draft.finish(
   spec drafted = template
   resolve_mirrors(edit template, @stand_ins, @names)
   spec resolved = template
-  (lost_name, origins) = numbering.close_gaps(edit template)
+  Renumbering { lost_name, origins } = numbering.close_gaps(edit template)
   orphans.rehome(edit template)
   proof outline_is_traced(template, resolved, drafted, draft, asked, origins)
-  (template, lost_name, origins)
+  Finished { template, lost_name, origins }
 }
 
 fn resolve_mirrors(edit template: Template, stand_ins: Map<Size, Text>, names: Map<Text, Size>)

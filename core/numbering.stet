@@ -4,11 +4,18 @@ part proofs/numbering
 
 import ./template { Blank, Piece, Template }
 
+// What became of a template's blanks when its gaps were closed.
+pub data Renumbering {
+  // The name of a blank that was dropped, if any of those had one.
+  lost_name: Text?,
+  // The index that each of the remaining blanks had before.
+  origins: ProofOnly<List<Size>>,
+}
+
 // Drops the blanks that appear nowhere in the snippet's text, and renumbers the rest in order.
-// Returns the name of a dropped blank if any has one, and the index that each of the rest had.
-pub fn close_gaps(edit template: Template) -> (Text?, ProofOnly<List<Size>>) {
-  claim is_rising(result.1) and is_kept_from(template, old template, result.1)
-  claim is_lost_name(result.0, old template.blanks, result.1)
+pub fn close_gaps(edit template: Template) -> Renumbering {
+  claim is_rising(result.origins) and is_kept_from(template, old template, result.origins)
+  claim is_lost_name(result.lost_name, old template.blanks, result.origins)
   claim template.is_in_range()
   claim every index in 0..template.blanks.size { template.shows(index) }
 
@@ -36,7 +43,7 @@ pub fn close_gaps(edit template: Template) -> (Text?, ProofOnly<List<Size>>) {
   template.blanks = kept
   renumber(edit template, indexes)
   proof gaps_are_closed(template, old template, chosen, is_shown, indexes, origins)
-  (lost_name, proof_only(origins))
+  Renumbering { lost_name, origins: proof_only(origins) }
 }
 
 fn renumber(edit template: Template, indexes: [Size]) {
