@@ -3,7 +3,7 @@
 import snippets { Layout, Range, Snippet }
 import ./recipes
 
-pub const variable_names: List<Text> = [
+pub const known_variables: List<Text> = [
   "TM_SELECTED_TEXT", "TM_CURRENT_LINE", "TM_CURRENT_WORD", "TM_LINE_INDEX", "TM_LINE_NUMBER",
   "TM_FILENAME", "TM_FILENAME_BASE", "TM_DIRECTORY", "TM_FILEPATH", "RELATIVE_FILEPATH",
   "WORKSPACE_NAME", "CLIPBOARD", "CURRENT_YEAR", "CURRENT_MONTH", "CURRENT_DATE", "LINE_COMMENT",
@@ -62,7 +62,7 @@ fn Reader.read_variable(edit self) -> List<Node> {
   start = @at
   while @source[@at] is not (':' | '}') { @at += 1 }
   name = @source[start..@at].utf8_lossy()
-  if not variable_names.has(name) { panic("an unknown variable would become a stop") }
+  if not known_variables.has(name) { panic("an unknown variable would become a stop") }
   @variables.add(name)
 
   fallback: List<Node> = if @accept(':') { @read_nodes() } else { [] }

@@ -1,5 +1,6 @@
 // What's placed on an indented line is indented to match.
 import snippets { Part, Snippet }
+import ./helpers { ordinary_chars }
 import ./recipes
 
 fn block(head: Str, body: Part) -> Snippet { Snippet([:text("{head} \{\n\t"), body, :text("\n}")]) }
@@ -69,9 +70,7 @@ test "a default's leading space isn't indentation in the middle of a line" {
 }
 
 test "no character but a space or a tab is indentation, even if it looks blank" {
-  for code in List.filled_by(256, code => code) + [0x2003, 0x2028, 0x3000] {
-    char = Char.of(u32(code)) else panic("each of these is a character")
-    if char is (' ' | '\t' | '\n' | '\r') { continue }
+  for char in ordinary_chars() {
     expect plain_text([:text(" {char} "), :blank("a", "1\n2")]) == " {char} 1\n 2"
   }
 }

@@ -1,11 +1,8 @@
 // One snippet placed inside another.
 import snippets { Snippet }
+import ./helpers { tag }
 
-fn tag() -> Snippet {
-  Snippet([:text("<"), :blank("name", "p"), :text("></"), :mirror("name"), :text(">")])
-}
-
-fn call() -> Snippet {
+fn call_with_cursor() -> Snippet {
   Snippet([:blank("name", "f"), :text("("), :cursor, :text(")")])
 }
 
@@ -25,12 +22,12 @@ test "an inner snippet's names can't be mirrored from outside" {
 }
 
 test "the outer snippet's cursor is final wherever it stands" {
-  expect Snippet([:insert(call()), :cursor]).to_snippet_text() == `${1:f}($2)$0`
-  expect Snippet([:cursor, :insert(call())]).to_snippet_text() == `$0${1:f}($2)`
+  expect Snippet([:insert(call_with_cursor()), :cursor]).to_snippet_text() == `${1:f}($2)$0`
+  expect Snippet([:cursor, :insert(call_with_cursor())]).to_snippet_text() == `$0${1:f}($2)`
 }
 
 test "without one, the last inner cursor is final" {
-  two = Snippet([:insert(call()), :insert(call()), :insert(tag())])
+  two = Snippet([:insert(call_with_cursor()), :insert(call_with_cursor()), :insert(tag())])
   expect two.to_snippet_text() == `${1:f}($2)${3:f}($0)<${4:p}></$4>`
   expect Snippet([:insert(two), :text(";")]).to_snippet_text()
     == `${1:f}($2)${3:f}($0)<${4:p}></$4>;`
@@ -43,7 +40,8 @@ test "an inner cursor is still visited after that snippet's blanks" {
 }
 
 test "a cursor that's inserted into a default is never final" {
-  expect Snippet([:nested("value", [:insert(call())])]).to_snippet_text() == `${1:${2:f}($3)}$0`
+  expect Snippet([:nested("value", [:insert(call_with_cursor())])]).to_snippet_text()
+    == `${1:${2:f}($3)}$0`
 }
 
 test "an inserted digit doesn't join a blank's number, even past an empty snippet" {

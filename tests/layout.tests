@@ -1,5 +1,6 @@
 // Fitting a snippet to the file that it's going into.
-import snippets { Layout, Range, Snippet }
+import snippets { Layout, Snippet }
+import ./helpers { range }
 
 fn block() -> Snippet {
   Snippet([:text("do\n\n\t"), :blank("body", "a\nb"), :text("\nend")])
@@ -17,7 +18,7 @@ test "the snippet's tabs can become spaces, and the given indentation is left as
 test "ranges count the text as it's laid out" {
   plain = block().to_plain(:bytes, Layout { indent: " ", line_ending: :crlf })
   expect plain.text == "do\r\n\r\n \ta\r\n \tb\r\n end"
-  expect plain.stops[0].range == Range { start: 8, end: 14 }
+  expect plain.stops[0].range == range(8, 14)
   expect plain.cursor == plain.text.size
 }
 

@@ -1,9 +1,6 @@
 // Links between the blanks of different snippets.
-import snippets { Link, Part, Range, Snippet, Stop }
-
-fn tag() -> Snippet {
-  Snippet([:text("<"), :blank("name", "p"), :text("></"), :mirror("name"), :text(">")])
-}
+import snippets { Link, Part, Snippet, Stop }
+import ./helpers { range, tag }
 
 // The blank "item" is inside the default of "value", and is mirrored outside it.
 fn assignment() -> Snippet {
@@ -17,7 +14,7 @@ fn assignment() -> Snippet {
 }
 
 // The blank "arg" is inside the default of "call", and has no mirror.
-fn call() -> Snippet {
+fn call_with_argument() -> Snippet {
   Snippet([:nested("call", [:text("f("), :blank("arg", "x"), :text(")")])])
 }
 
@@ -126,12 +123,12 @@ test "a blank that moves into a later default keeps its turn, and prefers a plac
 }
 
 // Inserts these parts after a blank "v", which their blank "value" gives up its default to mirror.
-fn with_value_linked(inner: [Part]) -> Snippet {
+fn giving_up_value(inner: [Part]) -> Snippet {
   Snippet([:blank("v", "0"), :insert_linked(Snippet(inner), [:mirror("value", "v")])])
 }
 
 test "a choice that moves to its first mirror keeps its options" {
-  snippet = with_value_linked([
+  snippet = giving_up_value([
     :nested("value", [:choice("unit", ["px", "em"])]),
     :text(" "),
     :mirror("unit"),
@@ -145,14 +142,14 @@ test "a choice that moves to its first mirror keeps its options" {
   expect plain.stops[1] == Stop {
     number: 2,
     name: none,
-    range: Range { start: 3, end: 5 },
-    mirrors: [Range { start: 6, end: 8 }],
+    range: range(3, 5),
+    mirrors: [range(6, 8)],
     options: ["px", "em"],
   }
 }
 
 test "a blank that's mirrored only in defaults moves to the earliest of them" {
-  snippet = with_value_linked([
+  snippet = giving_up_value([
     :nested("value", [:blank("item", "x")]),
     :nested("getter", [:text("get_"), :mirror("item")]),
     :nested("setter", [:text("set_"), :mirror("item")]),
@@ -161,12 +158,16 @@ test "a blank that's mirrored only in defaults moves to the earliest of them" {
 
   plain = snippet.to_plain(:bytes)
   expect plain.text == "00get_xset_x"
-  expect plain.stops[1].range == Range { start: 6, end: 7 }
-  expect plain.stops[1].mirrors == [Range { start: 11, end: 12 }]
+  expect plain.stops[1].range == range(6, 7)
+  expect plain.stops[1].mirrors == [range(11, 12)]
 }
 
 fn linked_call(links: List<Link>) -> List<Part> {
-  [:blank("v", "1"), :text(" "), :insert_linked(call(), [Link.mirror("call", "v")] + links)]
+  [
+    :blank("v", "1"),
+    :text(" "),
+    :insert_linked(call_with_argument(), [Link.mirror("call", "v")] + links),
+  ]
 }
 
 test "exposing a blank in a default that's given up is refused, unless a mirror saves it" {
@@ -188,12 +189,14 @@ test "the inner snippet's own mirror saves an exposed blank, unless that's dropp
 }
 
 test "a blank can give up its default to mirror a blank that was in it" {
-  unwrapped = Snippet([:insert_linked(call(), [:mirror("call", "p"), :expose("arg", "p")])])
+  unwrapped =
+    Snippet([:insert_linked(call_with_argument(), [:mirror("call", "p"), :expose("arg", "p")])])
   expect unwrapped.to_snippet_text() == `${1:x}$0`
 }
 
 test "a blank that a snippet further in exposed can be dropped, unless it's exposed again" {
-  middle = Snippet([:insert_linked(call(), [:expose("call", "c"), :expose("arg", "a")])])
+  middle =
+    Snippet([:insert_linked(call_with_argument(), [:expose("call", "c"), :expose("arg", "a")])])
   expect Snippet([:blank("v", "1"), :insert_linked(middle, [:mirror("c", "v")])]).to_snippet_text()
     == `${1:1}$1$0`
   expect refusal([:blank("v", "1"), :insert_linked(middle, [:mirror("c", "v"), :expose("a", "p")])])

@@ -1,7 +1,6 @@
 // Plain text with ranges.
-import snippets { Plain, Range, Snippet, Stop }
-
-fn range(start: Size, end: Size) -> Range { Range { start, end } }
+import snippets { Plain, Snippet, Stop }
+import ./helpers { range }
 
 test "plain text has no escapes, and a range for each blank and mirror" {
   snippet = Snippet([

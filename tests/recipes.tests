@@ -65,7 +65,7 @@ fn add_white_space(steps: [Step], edit rng: Rng) -> List<Step> {
   out
 }
 
-const variable_names: List<Text> = [
+const drawn_variables: List<Text> = [
   "TM_SELECTED_TEXT", "CLIPBOARD", "TM_FILENAME", "TM_FILENAME_BASE",
 ]
 
@@ -90,13 +90,13 @@ fn draw_variable(edit rng: Rng, depth: Int) -> Step {
     Step.text(draw_text(edit rng, rng.below(4)))
   })
 
-  :variable(variable_names[rng.below(variable_names.size)], fallback)
+  :variable(drawn_variables[rng.below(drawn_variables.size)], fallback)
 }
 
 // Some values are missing or empty, and some have lines that begin with part of this indent.
 pub fn draw_values(seed: u64, indent: Str) -> Map<Text, Text> {
   var rng = random.new(seed +% 1), values = Map<Text, Text>()
-  for name in variable_names {
+  for name in drawn_variables {
     if rng.below(4) == 0 { continue }
     values[name] = List
       .filled_by(rng.below(5), _ => if rng.below(3) == 0 {

@@ -1,23 +1,21 @@
 // The selection, whose later lines already have the file's indentation.
-import snippets { Layout, Part, Plain, Range, Snippet, Unit }
+import snippets { Layout, Part, Plain, Snippet, Unit }
+import ./helpers { range, with_value }
 import ./recipes
 
-const selection = Part.variable("TM_SELECTED_TEXT", [])
-
-fn with_selected(value: Text, parts: [Part], layout: Layout) -> Plain {
-  Snippet(parts).to_plain(:bytes, layout, Map.of_pairs([("TM_SELECTED_TEXT", value)]))
-}
+const selected: Text = "TM_SELECTED_TEXT"
+const selection = Part.variable(selected, [])
 
 test "a selected line that starts with only part of the indent loses nothing" {
   comment = "a\n/usr/bin\n//\n// \n// b"
-  plain = with_selected(comment, [selection], Layout { indent: "// " })
+  plain = with_value(selected, comment, [selection], Layout { indent: "// " })
   expect (plain.text, plain.cursor) == (comment, 22)
-  expect with_selected("a\n */", [selection], Layout { indent: " * " }).text == "a\n */"
+  expect with_value(selected, "a\n */", [selection], Layout { indent: " * " }).text == "a\n */"
 }
 
 test "a selected line that lacks the indent isn't moved right" {
   code = "a()\nb()\n c()\n\td()"
-  expect with_selected(code, [selection], Layout { indent: "  " }).text == code
+  expect with_value(selected, code, [selection], Layout { indent: "  " }).text == code
 }
 
 test "wrapping a selection moves only the lines that have the indent" {
@@ -29,24 +27,23 @@ test "wrapping a selection moves only the lines that have the indent" {
     :text(")"),
   ]
   layout = Layout { indent: "  ", spaces_per_tab: 2 }
-  plain = with_selected("a();\n#if X\n \n  b();\n#endif", parts, layout)
+  plain = with_value(selected, "a();\n#if X\n \n  b();\n#endif", parts, layout)
   expect plain.text == "try \{\n    a();\n#if X\n\n    b();\n#endif\n  } catch (e)"
-  expect plain.stops[0].range == Range { start: 49, end: 50 }
+  expect plain.stops[0].range == range(49, 50)
 }
 
 test "a selected line that stays as it is gets its line ending, and is mirrored untrimmed" {
   parts: List<Part> = [:text("\t"), :nested("s", [selection]), :text("\n"), :mirror("s")]
   layout = Layout { indent: "  ", line_ending: :crlf, trim_line_ends: true }
-  plain = with_selected("a\nb \n  c", parts, layout)
+  plain = with_value(selected, "a\nb \n  c", parts, layout)
   expect plain.text == "\ta\r\nb \r\n  \tc\r\n  a\r\nb \r\n  \tc"
-  expect plain.stops[0].range == Range { start: 1, end: 12 }
-  expect plain.stops[0].mirrors == [Range { start: 16, end: 27 }]
+  expect plain.stops[0].range == range(1, 12)
+  expect plain.stops[0].mirrors == [range(16, 27)]
 }
 
 test "the selection has its own rule in a fallback, and the variable around it doesn't share that" {
-  (name, expected) = each(("TM_SELECTED_TEXT", "a\nb"), ("CLIPBOARD", "a\n  b"))
-  snippet = Snippet([:variable("CLIPBOARD", [selection])])
-  plain = snippet.to_plain(:bytes, Layout { indent: "  " }, Map.of_pairs([(name, "a\nb")]))
+  (name, expected) = each((selected, "a\nb"), ("CLIPBOARD", "a\n  b"))
+  plain = with_value(name, "a\nb", [:variable("CLIPBOARD", [selection])], Layout { indent: "  " })
   expect plain.text == expected
 }
 
@@ -59,32 +56,33 @@ test "a selected line of white space is emptied, moved or left, by how it matche
     (" \t", " \t", " \t"),
   )
 
-  plain = with_selected("a\n{line}\n{line}", [:text("\t"), selection], Layout { indent: "  " })
+  plain =
+    with_value(selected, "a\n{line}\n{line}", [:text("\t"), selection], Layout { indent: "  " })
   expect plain.text == "\ta\n{in_middle}\n{at_end}"
 }
 
 test "an empty line stays empty before a selected line that lacks the indent" {
-  plain = with_selected("a\n\nb", [:text("\t"), selection], Layout { indent: "  " })
+  plain = with_value(selected, "a\n\nb", [:text("\t"), selection], Layout { indent: "  " })
   expect plain.text == "\ta\n\nb"
 }
 
 test "the selection's empty last line gets the indent" {
-  plain = with_selected("a\n", [selection], Layout { indent: "// " })
+  plain = with_value(selected, "a\n", [selection], Layout { indent: "// " })
   expect (plain.text, plain.cursor) == ("a\n// ", 5)
 }
 
 test "a mirrored selection has its ranges in each unit, with every setting of the layout" {
   (unit, end, mirror) = each(
-    (Unit.bytes, 17, Range { start: 21, end: 36 }),
-    (Unit.utf16, 14, Range { start: 18, end: 30 }),
-    (Unit.code_points, 13, Range { start: 17, end: 28 }),
+    (Unit.bytes, 17, range(21, 36)),
+    (Unit.utf16, 14, range(18, 30)),
+    (Unit.code_points, 13, range(17, 28)),
   )
 
   snippet = Snippet([:text("\t"), :nested("s", [selection]), :text(" \n"), :mirror("s")])
   layout = Layout { indent: "  ", spaces_per_tab: 2, line_ending: :crlf, trim_line_ends: true }
-  plain = snippet.to_plain(unit, layout, Map.of_pairs([("TM_SELECTED_TEXT", "😀\n  é\nx")]))
+  plain = snippet.to_plain(unit, layout, Map.of_pairs([(selected, "😀\n  é\nx")]))
   expect plain.text == "  😀\r\n    é\r\nx\r\n  😀\r\n    é\r\nx"
-  expect plain.stops[0].range == Range { start: 2, end: end }
+  expect plain.stops[0].range == range(2, end)
   expect plain.stops[0].mirrors == [mirror] and plain.cursor == mirror.end
 }
 
@@ -94,14 +92,14 @@ fn try_finally() -> List<Part> {
 
 test "whole lines keep their first line's indentation and their final break, even with trimming" {
   layout = Layout { indent: "  ", trim_line_ends: each(false, true) }
-  expect with_selected("  a()\n  b()\n", try_finally(), layout).text
+  expect with_value(selected, "  a()\n  b()\n", try_finally(), layout).text
     == "try:\n      a()\n    b()\n    \n  finally:\n    pass"
 }
 
 test "whole lines are wrapped in line with each other, once the selection is narrowed" {
-  plain = with_selected("a()\n  b()", try_finally(), Layout { indent: "  " })
+  plain = with_value(selected, "a()\n  b()", try_finally(), Layout { indent: "  " })
   expect plain.text == "try:\n    a()\n    b()\n  finally:\n    pass"
-  expect plain.stops[0].range == Range { start: 36, end: 40 }
+  expect plain.stops[0].range == range(36, 40)
 }
 
 fn lines_of(text: Str) -> List<Text> {
@@ -115,7 +113,7 @@ fn line_break(layout: Layout) -> Text {
 }
 
 fn expect_given_back(value: Text, layout: Layout) {
-  text = with_selected(value, [selection], layout).text
+  text = with_value(selected, value, [selection], layout).text
   shown = text.split_text(line_break(layout)).map(line => copy line)
   for at, line in lines_of(value) {
     if visible(line) != "" { expect shown[at] == line }

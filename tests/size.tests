@@ -1,5 +1,6 @@
 // Snippets far larger than anyone would type, which a program might still generate.
-import snippets { Layout, Part, Range, Snippet }
+import snippets { Layout, Part, Snippet }
+import ./helpers { range }
 
 const every_setting = Layout {
   indent: " ",
@@ -43,7 +44,7 @@ test "defaults can be nested 100,000 deep, in both outputs" {
 
   plain = snippet.to_plain(:bytes, layout)
   expect plain.text == text and plain.stops.size == depth
-  expect plain.stops.all(stop => stop.range == Range { start: 0, end: text.size })
+  expect plain.stops.all(stop => stop.range == range(0, text.size))
 }
 
 test "a chain of mirrors that doubles at each link is checked without being written out" {

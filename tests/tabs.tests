@@ -1,5 +1,6 @@
 // Asking for spaces in place of the tabs that start a line.
-import snippets { Layout, Part, Plain, Range, Snippet }
+import snippets { Layout, Part, Plain, Snippet }
+import ./helpers { range }
 import ./recipes
 
 const two_spaces = Layout { spaces_per_tab: 2 }
@@ -17,7 +18,7 @@ test "a choice in the middle of a line still offers a tab" {
   expect snippet.to_snippet_text(two_spaces) == "sep = \"$\{1|\t,  ,;|}\"$0"
 
   stop = snippet.to_plain(:bytes, two_spaces).stops[0]
-  expect stop.range == Range { start: 7, end: 8 }
+  expect stop.range == range(7, 8)
   expect stop.options == ["\t", "  ", ";"]
 }
 
@@ -40,8 +41,8 @@ test "a default is judged at its blank's place, and a mirror copies it" {
   snippet = Snippet([:text("x"), :blank("a", "\t1\n\t2"), :text("\n"), :mirror("a")])
   plain = snippet.to_plain(:bytes, two_spaces)
   expect plain.text == "x\t1\n  2\n\t1\n  2"
-  expect plain.stops[0].range == Range { start: 1, end: 7 }
-  expect plain.stops[0].mirrors == [Range { start: 8, end: 14 }]
+  expect plain.stops[0].range == range(1, 7)
+  expect plain.stops[0].mirrors == [range(8, 14)]
   expect spaced([:blank("a", "\t1"), :mirror("a")]) == "  1  1"
 }
 

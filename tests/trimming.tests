@@ -1,10 +1,9 @@
 // Trimming the spaces and tabs that end a line.
-import snippets { Layout, Part, Range, Snippet }
+import snippets { Layout, Part, Snippet }
+import ./helpers { ordinary_chars, range }
 import ./recipes
 
 const trimming = Layout { trim_line_ends: true }
-
-fn range(start: Size, end: Size) -> Range { Range { start, end } }
 
 fn trimmed(parts: [Part]) -> Text { Snippet(parts).to_plain(:bytes, trimming).text }
 
@@ -60,11 +59,7 @@ test "a line break in an option or a fallback trims nothing, and their indentati
 }
 
 test "no character but a space or a tab is trimmed, even if it looks blank" {
-  for code in List.filled_by(256, code => code) + [0x2003, 0x2028, 0x3000] {
-    char = Char.of(u32(code)) else panic("each of these is a character")
-    if char is (' ' | '\t' | '\n' | '\r') { continue }
-    expect trimmed([:text(" {char} \n")]) == " {char}\n"
-  }
+  for char in ordinary_chars() { expect trimmed([:text(" {char} \n")]) == " {char}\n" }
 }
 
 test "the layout's indent is trimmed like any other text" {
@@ -139,8 +134,9 @@ test "each line of a random snippet loses only white space at its end, and the l
     snippet = recipes.build(recipes.draw_ragged(u64(seed))) catch _ { continue }
     layout = recipes.draw_layout(u64(seed))
     values = recipes.draw_values(u64(seed), layout.indent)
-    whole = lines_of(snippet, layout, values)
-    left = lines_of(snippet, Layout { ..layout, trim_line_ends: true }, values)
+    whole = split_at_cr_and_lf(snippet.to_plain(:bytes, layout, values).text)
+    with_trimming = Layout { ..layout, trim_line_ends: true }
+    left = split_at_cr_and_lf(snippet.to_plain(:bytes, with_trimming, values).text)
     expect left.size == whole.size and left.last() == whole.last()
     for at, line in whole {
       expect line.strip_prefix(left[at]) is some(lost)
@@ -152,9 +148,7 @@ test "each line of a random snippet loses only white space at its end, and the l
   expect shortened > 5000
 }
 
-fn lines_of(snippet: Snippet, layout: Layout, values: Map<Text, Text>) -> List<Text> {
-  snippet.to_plain(:bytes, layout, values).text
-    .replace("\r", "\n")
-    .split('\n')
-    .map(line => copy line)
+// A CR LF splits twice, since trimming can bring together a CR and an LF that were apart.
+fn split_at_cr_and_lf(text: Str) -> List<Text> {
+  text.replace("\r", "\n").split('\n').map(line => copy line)
 }

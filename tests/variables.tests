@@ -1,16 +1,13 @@
 // Variables, which show a value that the editor knows, or else a fallback.
-import snippets { Layout, Part, Range, Snippet }
+import snippets { Layout, Part, Snippet }
 import ./editor
+import ./helpers { range, with_value }
 import ./recipes { Step }
-
-fn range(start: Size, end: Size) -> Range { Range { start, end } }
-
-fn values_of(pairs: List<(Text, Text)>) -> Map<Text, Text> { Map.of_pairs(pairs) }
 
 fn variable(name: Str) -> Part { :variable(name, []) }
 
 test "each of the editor's variables can be written, and isn't a stop" {
-  name = each(editor.variable_names)
+  name = each(editor.known_variables)
   snippet = Snippet([variable(name)])
   expect snippet.to_snippet_text() == "$\{{name}}$0"
   expect snippet.to_plain(:bytes).stops == []
@@ -68,7 +65,7 @@ test "a class can be named after its file" {
   expect snippet.to_snippet_text() == `class ${1:${TM_FILENAME_BASE:Main}} {\} // $1$0`
   expect snippet.to_plain(:bytes).text == `class Main {} // Main`
 
-  values = values_of([("TM_FILENAME_BASE", "Café")])
+  values: Map<Text, Text> = Map.of_pairs([("TM_FILENAME_BASE", "Café")])
   bytes = snippet.to_plain(:bytes, values: values)
   expect bytes.text == `class Café {} // Café`
   expect (bytes.stops[0].range, bytes.cursor) == (range(6, 11), 23)
@@ -85,10 +82,10 @@ test "a variable falls back on another, and that on text" {
   expect snippet.to_snippet_text() == `log(${TM_SELECTED_TEXT:${TM_CURRENT_WORD:\${x\}}})$0`
   expect snippet.to_plain(:bytes).text == `log(${x})`
 
-  word_only = values_of([("TM_SELECTED_TEXT", ""), ("TM_CURRENT_WORD", "n")])
+  word_only: Map<Text, Text> = Map.of_pairs([("TM_SELECTED_TEXT", ""), ("TM_CURRENT_WORD", "n")])
   expect snippet.to_plain(:bytes, values: word_only).text == "log(n)"
 
-  all = values_of([
+  all: Map<Text, Text> = Map.of_pairs([
     ("TM_SELECTED_TEXT", `$1 ${CLIPBOARD}`),
     ("TM_CURRENT_WORD", "n"),
     ("CLIPBOARD", "c"),
@@ -108,7 +105,7 @@ test "a variable is laid out like a default, and is one letter to what's around 
 
   layout = Layout { indent: "\t", spaces_per_tab: 2 }
   expect snippet.to_plain(:bytes, layout).text == "a\n\t    f\tb\n\t\n\tc"
-  expect snippet.to_plain(:bytes, layout, values_of([("CLIPBOARD", "\tx\r\n\ty\n")])).text
+  expect snippet.to_plain(:bytes, layout, Map.of_pairs([("CLIPBOARD", "\tx\r\n\ty\n")])).text
     == "a\n\t  \tx\n\t  \ty\n\t  \tb\n\t\n\tc"
 }
 
@@ -132,7 +129,7 @@ test "a selection can be wrapped, and keeps its shape" {
 
   expect snippet.to_snippet_text() == "try \{\n\t$\{TM_SELECTED_TEXT}\n" + `\} catch (${1:e}) {\}$0`
 
-  values = values_of([("TM_SELECTED_TEXT", "if (a) \{\n    b();\n\n  }")])
+  values: Map<Text, Text> = Map.of_pairs([("TM_SELECTED_TEXT", "if (a) \{\n    b();\n\n  }")])
   plain = snippet.to_plain(:bytes, Layout { indent: "  ", spaces_per_tab: 2 }, values)
   expect plain.text == "try \{\n    if (a) \{\n      b();\n\n    }\n  } catch (e) \{}"
   expect plain.stops[0].range == range(48, 49)
@@ -140,16 +137,15 @@ test "a selection can be wrapped, and keeps its shape" {
 
 test "a value is indented at each variable's place, and a mirror copies it exactly" {
   selection = variable("TM_SELECTED_TEXT")
-  snippet = Snippet([
+  parts: List<Part> = [
     :text("\t"),
     :nested("s", [selection]),
     :text("\n"),
     :mirror("s"),
     :text("\n"),
     selection,
-  ])
-  values = values_of([("TM_SELECTED_TEXT", "a\nb")])
-  plain = snippet.to_plain(:bytes, Layout { line_ending: :crlf }, values)
+  ]
+  plain = with_value("TM_SELECTED_TEXT", "a\nb", parts, Layout { line_ending: :crlf })
   expect plain.text == "\ta\r\n\tb\r\na\r\n\tb\r\na\r\nb"
   expect plain.stops[0].range == range(1, 6)
   expect plain.stops[0].mirrors == [range(8, 13)]
@@ -157,32 +153,35 @@ test "a value is indented at each variable's place, and a mirror copies it exact
 
 test "values under other names are ignored, and a blank's name means nothing to them" {
   snippet = Snippet([:blank("TM_FILENAME", "a"), :variable("CLIPBOARD", [:text("b")])])
-  values = values_of([("TM_FILENAME", "x"), ("clipboard", "y"), ("", "z")])
+  values: Map<Text, Text> = Map.of_pairs([("TM_FILENAME", "x"), ("clipboard", "y"), ("", "z")])
   expect snippet.to_plain(:bytes, values: values) == snippet.to_plain(:bytes)
 }
 
-fn shown(name: Str, indent: Str, value: Str) -> Text {
-  Snippet([variable(name)]).to_plain(:bytes, Layout { indent }, values_of([(name, value)])).text
-}
-
 test "the selection's later lines stay as they are, unless they're only the indent's white space" {
-  expect shown("TM_SELECTED_TEXT", "\t ", "\t a\n\t  b\n\tc\n \td") == "\t a\n\t  b\n\tc\n \td"
-  expect shown("TM_SELECTED_TEXT", "  ", "a\r  \n \r\n  b") == "a\n\n\n  b"
-  expect shown("TM_SELECTED_TEXT", "// ", "a\n//b") == "a\n//b"
-  expect shown("TM_SELECTED_TEXT", " é", "a\n è\n éb") == "a\n è\n éb"
+  (indent, value, expected) = each(
+    ("\t ", "\t a\n\t  b\n\tc\n \td", "\t a\n\t  b\n\tc\n \td"),
+    ("  ", "a\r  \n \r\n  b", "a\n\n\n  b"),
+    ("// ", "a\n//b", "a\n//b"),
+    (" é", "a\n è\n éb", "a\n è\n éb"),
+  )
+
+  plain = with_value("TM_SELECTED_TEXT", value, [variable("TM_SELECTED_TEXT")], Layout { indent })
+  expect plain.text == expected
 }
 
 test "no other value loses its indent, and nor does the selection's fallback" {
-  expect shown("CLIPBOARD", " ", "a\n b") == "a\n  b"
+  expect with_value("CLIPBOARD", "a\n b", [variable("CLIPBOARD")], Layout { indent: " " }).text
+    == "a\n  b"
 
   snippet = Snippet([:variable("TM_SELECTED_TEXT", [:text("a\n b"), variable("CLIPBOARD")])])
-  expect snippet.to_plain(:bytes, Layout { indent: " " }, values_of([("CLIPBOARD", "\n c")])).text
-    == "a\n  b\n   c"
+  expect snippet.to_plain(:bytes, Layout { indent: " " }, Map.of_pairs([
+    ("CLIPBOARD", "\n c"),
+  ])).text == "a\n  b\n   c"
 }
 
 test "a snippet lists each of its variables once, in ASCII order" {
-  all = editor.variable_names.map(name => variable(name))
-  expect Snippet(all + all).variables() == editor.variable_names.sorted()
+  all = editor.known_variables.map(name => variable(name))
+  expect Snippet(all + all).variables() == editor.known_variables.sorted()
   expect Snippet([:cursor, variable("CLIPBOARD")]).variables() == ["CLIPBOARD"]
   expect Snippet([:blank("CLIPBOARD", `${CLIPBOARD}`)]).variables() == []
 }
@@ -200,7 +199,7 @@ test "a variable in a default that a link drops isn't listed" {
     Snippet([:blank("TM_FILENAME", "v"), :insert_linked(inner, [:mirror("x", "TM_FILENAME")])])
   expect outer.variables() == ["CURRENT_YEAR", "TM_FILENAME"]
   expect outer.to_snippet_text() == `${1:v}$1 ${TM_FILENAME:${CURRENT_YEAR}}$0`
-  expect outer.to_plain(:bytes, values: values_of([("TM_FILENAME", "f")])).text == "vv f"
+  expect outer.to_plain(:bytes, values: Map.of_pairs([("TM_FILENAME", "f")])).text == "vv f"
 }
 
 fn as_letters(steps: [Step]) -> List<Step> {
@@ -213,7 +212,7 @@ fn as_letters(steps: [Step]) -> List<Step> {
 }
 
 test "whatever their fallbacks, random variables leave all the rest as letters would" {
-  letters = Map.of(editor.variable_names, name => (copy name, copy "V"))
+  letters = Map.of(editor.known_variables, name => (copy name, copy "V"))
   var built = 0
   for seed in 0..1500 {
     steps = recipes.draw_with_variables(u64(seed))
@@ -242,7 +241,7 @@ test "any value arrives whole, and changes nothing around it" (start: Text, end:
   ])
 
   whole = value.replace("\r\n", "\n").replace("\r", "\n")
-  plain = snippet.to_plain(:bytes, Layout { spaces_per_tab: 2 }, values_of([(name, value)]))
+  plain = snippet.to_plain(:bytes, Layout { spaces_per_tab: 2 }, Map.of_pairs([(name, value)]))
   expect plain.text == "\n{whole}\t\t1\n  2\n{whole}\t" and plain.cursor == plain.text.size
   expect plain.stops.map(stop => stop.range)
     == [range(1, 1 + whole.size), range(2 + whole.size, 8 + whole.size)]
