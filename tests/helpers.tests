@@ -7,6 +7,10 @@ pub fn tag() -> Snippet {
   Snippet([:text("<"), :blank("name", "p"), :text("></"), :mirror("name"), :text(">")])
 }
 
+pub fn do_end() -> Snippet {
+  Snippet([:text("do\n\n\t"), :blank("body", "a\nb"), :text("\nend")])
+}
+
 // Returns the plain text of these parts, in bytes, when just this variable has a value.
 pub fn with_value(name: Str, value: Str, parts: [Part], layout: Layout = Layout {}) -> Plain {
   Snippet(parts).to_plain(:bytes, layout, Map.of_pairs([(copy name, copy value)]))

@@ -6,6 +6,35 @@ import ./recipes
 const selected: Text = "TM_SELECTED_TEXT"
 const selection = Part.variable(selected, [])
 
+test "a selection can be wrapped, and keeps its shape" {
+  snippet = Snippet([
+    :text("try \{\n\t"),
+    selection,
+    :text("\n} catch ("),
+    :blank("error", "e"),
+    :text(`) {}`),
+  ])
+
+  expect snippet.to_snippet_text() == "try \{\n\t$\{TM_SELECTED_TEXT}\n" + `\} catch (${1:e}) {\}$0`
+
+  values: Map<Text, Text> = Map.of_pairs([(selected, "if (a) \{\n    b();\n\n  }")])
+  plain = snippet.to_plain(:bytes, Layout { indent: "  ", spaces_per_tab: 2 }, values)
+  expect plain.text == "try \{\n    if (a) \{\n      b();\n\n    }\n  } catch (e) \{}"
+  expect plain.stops[0].range == range(48, 49)
+}
+
+test "the selection's later lines stay as they are, unless they're only the indent's white space" {
+  (indent, value, expected) = each(
+    ("\t ", "\t a\n\t  b\n\tc\n \td", "\t a\n\t  b\n\tc\n \td"),
+    ("  ", "a\r  \n \r\n  b", "a\n\n\n  b"),
+    ("// ", "a\n//b", "a\n//b"),
+    (" é", "a\n è\n éb", "a\n è\n éb"),
+  )
+
+  plain = with_value(selected, value, [selection], Layout { indent })
+  expect plain.text == expected
+}
+
 test "a selected line that starts with only part of the indent loses nothing" {
   comment = "a\n/usr/bin\n//\n// \n// b"
   plain = with_value(selected, comment, [selection], Layout { indent: "// " })
@@ -45,6 +74,15 @@ test "the selection has its own rule in a fallback, and the variable around it d
   (name, expected) = each((selected, "a\nb"), ("CLIPBOARD", "a\n  b"))
   plain = with_value(name, "a\nb", [:variable("CLIPBOARD", [selection])], Layout { indent: "  " })
   expect plain.text == expected
+}
+
+test "no other value loses its indent, and nor does the selection's fallback" {
+  clipboard = Part.variable("CLIPBOARD", [])
+  layout = Layout { indent: " " }
+  expect with_value("CLIPBOARD", "a\n b", [clipboard], layout).text == "a\n  b"
+
+  with_fallback = Part.variable(selected, [:text("a\n b"), clipboard])
+  expect with_value("CLIPBOARD", "\n c", [with_fallback], layout).text == "a\n  b\n   c"
 }
 
 test "a selected line of white space is emptied, moved or left, by how it matches the indent" {

@@ -1,11 +1,24 @@
 // Asking for spaces in place of the tabs that start a line.
 import snippets { Layout, Part, Plain, Snippet }
-import ./helpers { range }
+import ./helpers { do_end, range }
 import ./recipes
 
 const two_spaces = Layout { spaces_per_tab: 2 }
 
 fn spaced(parts: [Part]) -> Text { Snippet(parts).to_plain(:bytes, two_spaces).text }
+
+test "each tab that starts a line becomes as many spaces as are asked for, and no other does" {
+  width = each(1, 3, 4, 8, 100)
+  tab = " ".repeat(width)
+  snippet = Snippet([:text("\t\ta\t"), :blank("b", "\t"), :choice("c", ["x", "y\tz"])])
+  expect snippet.to_snippet_text(Layout { spaces_per_tab: width })
+    == "{tab}{tab}a\t$\{1:\t}$\{2|x,y\tz|}$0"
+}
+
+test "the snippet's tabs can become spaces, and the given indentation is left as it is" {
+  layout = Layout { indent: "\t", spaces_per_tab: 2 }
+  expect do_end().to_plain(:bytes, layout).text == "do\n\n\t  a\n\t  b\n\tend"
+}
 
 test "a tab in a string literal stays a tab" {
   snippet = Snippet([:text("for row in f:\n\tcols = row.split(\"\t\")")])

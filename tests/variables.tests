@@ -118,23 +118,6 @@ test "a variable is one letter when it's seen through a blank or a mirror" {
   expect plain.stops[0].mirrors == [range(3, 3)]
 }
 
-test "a selection can be wrapped, and keeps its shape" {
-  snippet = Snippet([
-    :text("try \{\n\t"),
-    variable("TM_SELECTED_TEXT"),
-    :text("\n} catch ("),
-    :blank("error", "e"),
-    :text(`) {}`),
-  ])
-
-  expect snippet.to_snippet_text() == "try \{\n\t$\{TM_SELECTED_TEXT}\n" + `\} catch (${1:e}) {\}$0`
-
-  values: Map<Text, Text> = Map.of_pairs([("TM_SELECTED_TEXT", "if (a) \{\n    b();\n\n  }")])
-  plain = snippet.to_plain(:bytes, Layout { indent: "  ", spaces_per_tab: 2 }, values)
-  expect plain.text == "try \{\n    if (a) \{\n      b();\n\n    }\n  } catch (e) \{}"
-  expect plain.stops[0].range == range(48, 49)
-}
-
 test "a value is indented at each variable's place, and a mirror copies it exactly" {
   selection = variable("TM_SELECTED_TEXT")
   parts: List<Part> = [
@@ -155,28 +138,6 @@ test "values under other names are ignored, and a blank's name means nothing to 
   snippet = Snippet([:blank("TM_FILENAME", "a"), :variable("CLIPBOARD", [:text("b")])])
   values: Map<Text, Text> = Map.of_pairs([("TM_FILENAME", "x"), ("clipboard", "y"), ("", "z")])
   expect snippet.to_plain(:bytes, values: values) == snippet.to_plain(:bytes)
-}
-
-test "the selection's later lines stay as they are, unless they're only the indent's white space" {
-  (indent, value, expected) = each(
-    ("\t ", "\t a\n\t  b\n\tc\n \td", "\t a\n\t  b\n\tc\n \td"),
-    ("  ", "a\r  \n \r\n  b", "a\n\n\n  b"),
-    ("// ", "a\n//b", "a\n//b"),
-    (" é", "a\n è\n éb", "a\n è\n éb"),
-  )
-
-  plain = with_value("TM_SELECTED_TEXT", value, [variable("TM_SELECTED_TEXT")], Layout { indent })
-  expect plain.text == expected
-}
-
-test "no other value loses its indent, and nor does the selection's fallback" {
-  expect with_value("CLIPBOARD", "a\n b", [variable("CLIPBOARD")], Layout { indent: " " }).text
-    == "a\n  b"
-
-  snippet = Snippet([:variable("TM_SELECTED_TEXT", [:text("a\n b"), variable("CLIPBOARD")])])
-  expect snippet.to_plain(:bytes, Layout { indent: " " }, Map.of_pairs([
-    ("CLIPBOARD", "\n c"),
-  ])).text == "a\n  b\n   c"
 }
 
 test "a snippet lists each of its variables once, in ASCII order" {
