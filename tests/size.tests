@@ -9,6 +9,20 @@ const every_setting = Layout {
   trim_line_ends: true,
 }
 
+// Returns blanks named 1 to `length`, each followed by `after`. Each one's default is made from a
+// mirror of the one before, so the chain needs a blank named 0.
+fn chain(length: Size, default: fn(Part) -> List<Part>, after: [Part] = []) -> List<Part> {
+  var parts = List<Part>()
+  for link in 1..=length {
+    parts.push(:nested("{link}", default(:mirror("{link - 1}"))))
+    parts.extend(after)
+  }
+
+  parts
+}
+
+fn doubling_chain(length: Size) -> List<Part> { chain(length, mirror => [mirror, mirror]) }
+
 test "a snippet can hold 20,000 others, each linked to it" {
   row = Snippet([:blank("table", ""), :text(".\n"), :blank("column", "c")])
   var parts: List<Part> = [:blank("table", "t")]
@@ -49,9 +63,7 @@ test "defaults can be nested 100,000 deep, in both outputs" {
 
 test "a chain of mirrors that doubles at each link is checked without being written out" {
   var parts: List<Part> = [:blank("0", "x")]
-  for link in 1..=200 {
-    parts.push(:nested("{link}", [:mirror("{link - 1}"), :mirror("{link - 1}")]))
-  }
+  parts.append(doubling_chain(200))
 
   expect Snippet(parts).to_snippet_text().ends_with("$\{201:$200$200}$0")
 }
@@ -67,9 +79,7 @@ test "defaults nested 2,000 deep can each add to the indentation" {
 test "a tab after a doubling chain of mirrors is judged without writing the chain out" {
   (first, tab) = each(("x", "\t"), (" ", "  "), ("", "  "), ("x\n", "  "))
   var parts: List<Part> = [:mirror("200"), :text("\t."), :blank("0", first)]
-  for link in 1..=200 {
-    parts.push(:nested("{link}", [:mirror("{link - 1}"), :mirror("{link - 1}")]))
-  }
+  parts.append(doubling_chain(200))
 
   text =
     Snippet(parts).to_snippet_text(Layout { indent: " ", spaces_per_tab: 2, line_ending: :crlf })
@@ -78,7 +88,7 @@ test "a tab after a doubling chain of mirrors is judged without writing the chai
 
 test "a tab can come after a chain of 200,000 mirrors" {
   var parts: List<Part> = [:mirror("200000"), :text("\t."), :blank("0", "")]
-  for link in 1..=200_000 { parts.push(:nested("{link}", [:mirror("{link - 1}")])) }
+  parts.append(chain(200_000, mirror => [mirror]))
 
   expect Snippet(parts).to_snippet_text(Layout { spaces_per_tab: 2 }).starts_with("$200001  .")
 }
@@ -110,9 +120,7 @@ test "fallbacks can be nested 100,000 deep, in both outputs" {
 
 test "a variable under a doubling chain of mirrors is found without writing the chain out" {
   var parts: List<Part> = [:mirror("200"), :text("\t."), :nested("0", [:variable("CLIPBOARD", [])])]
-  for link in 1..=200 {
-    parts.push(:nested("{link}", [:mirror("{link - 1}"), :mirror("{link - 1}")]))
-  }
+  parts.append(doubling_chain(200))
 
   snippet = Snippet(parts)
   expect snippet.variables() == ["CLIPBOARD"]
@@ -122,10 +130,7 @@ test "a variable under a doubling chain of mirrors is found without writing the 
 test "a default under a doubling chain of mirrors is trimmed without writing the chain out" {
   (after, default) = each(("\n", "x"), (".", "x "))
   var parts: List<Part> = [:mirror("200"), :text(after), :blank("0", "x "), :text("\n")]
-  for link in 1..=200 {
-    parts.push(:nested("{link}", [:mirror("{link - 1}"), :text(" \n"), :mirror("{link - 1}")]))
-    parts.push(:text("\n"))
-  }
+  parts.append(chain(200, mirror => [mirror, :text(" \n"), mirror], after: [:text("\n")]))
 
   text = Snippet(parts).to_snippet_text(Layout { trim_line_ends: true })
   expect text.starts_with("$201{after}$\{1:{default}}\n")
@@ -134,10 +139,7 @@ test "a default under a doubling chain of mirrors is trimmed without writing the
 
 test "a default keeps its last space for the sake of a mirror 200,000 links away" {
   var parts: List<Part> = [:mirror("200000"), :text("."), :blank("0", "x "), :text(" \n")]
-  for link in 1..=200_000 {
-    parts.push(:nested("{link}", [:mirror("{link - 1}")]))
-    parts.push(:text("\n"))
-  }
+  parts.append(chain(200_000, mirror => [mirror], after: [:text("\n")]))
 
   text = Snippet(parts).to_snippet_text(Layout { trim_line_ends: true })
   expect text.starts_with("$200001.$\{1:x }\n")
