@@ -175,14 +175,9 @@ test "the editor reads the forms that the protocol gives" {
 
 test "editors with and without snippet support get the same text and stops" {
   layout = each(Layout {}, Layout { indent: "$\t", spaces_per_tab: 2, line_ending: :crlf })
-  var built = 0
-  for seed in 0..3000 {
-    snippet = recipes.build(recipes.draw(u64(seed))) catch _ { continue }
-    expect_same_in_both_editors(snippet, layout)
-    built += 1
-  }
-
-  expect built > 2000
+  samples = recipes.samples(3000, recipes.draw)
+  expect samples.size > 2000
+  for sample in samples { expect_same_in_both_editors(sample.snippet, layout) }
 }
 
 fn one_line_values(seed: u64) -> Map<Text, Text> {
@@ -193,26 +188,20 @@ fn one_line_values(seed: u64) -> Map<Text, Text> {
 }
 
 test "both editors get the same text and stops from the same values of one line" {
-  var built = 0
-  for seed in 0..2000 {
-    snippet = recipes.build(recipes.draw_with_variables(u64(seed))) catch _ { continue }
-    expect_same_in_both_editors(snippet, recipes.draw_layout(u64(seed)), one_line_values(u64(seed)))
-    built += 1
+  samples = recipes.samples(2000, recipes.draw_with_variables)
+  expect samples.size > 1250
+  for sample in samples {
+    expect_same_in_both_editors(sample.snippet, sample.layout, one_line_values(sample.seed))
   }
-
-  expect built > 1250
 }
 
 test "both editors get the same text and stops when lines are trimmed" {
-  var built = 0
-  for seed in 0..2000 {
-    snippet = recipes.build(recipes.draw_ragged(u64(seed))) catch _ { continue }
-    layout = Layout { ..recipes.draw_layout(u64(seed)), trim_line_ends: true }
-    expect_same_in_both_editors(snippet, layout, one_line_values(u64(seed)))
-    built += 1
+  samples = recipes.samples(2000, recipes.draw_ragged)
+  expect samples.size > 1250
+  for sample in samples {
+    values = one_line_values(sample.seed)
+    expect_same_in_both_editors(sample.snippet, sample.trimming_layout(), values)
   }
-
-  expect built > 1250
 }
 
 test "any text arrives as it was written, in a body, a default or an option" (text: Text) {

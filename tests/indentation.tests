@@ -117,8 +117,8 @@ test "the line after an inserted snippet's final break is indented like that sni
 test "moving the rest of a line into a snippet of its own changes nothing" {
   start = Part.text(each("", "\t", "\tx", "x\n "))
   space = Part.text(each("", " \t"))
-  for seed in 0..200 {
-    rest = Part.insert(recipes.build(recipes.draw(u64(seed))) catch _ { continue })
+  for sample in recipes.samples(200, recipes.draw) {
+    rest = Part.insert(sample.snippet)
     expect Snippet([start, :insert(Snippet([space, rest]))]).to_snippet_text()
       == Snippet([start, space, rest]).to_snippet_text()
   }

@@ -4,7 +4,7 @@
 // put together, and then reads each line's indentation from the text so far.
 import snippets { Layout, Link, Range, Snippet }
 import ./editor
-import ./recipes { Step }
+import ./recipes { Sample, Step }
 
 // An inserted snippet's start and its line breaks have its number. Any other break is a `char`.
 type Node =
@@ -429,16 +429,12 @@ test "random snippets are linked, numbered, laid out and refused as the model sa
 }
 
 test "random snippets that are mostly white space have their tabs replaced as the model says" {
-  var built = 0
-  for seed in 0..2000 {
-    steps = recipes.mostly_white(recipes.draw(u64(seed)))
-    layout = Layout { ..recipes.draw_layout(u64(seed)), spaces_per_tab: 1 + seed % 3 }
-    snippet = recipes.build(steps) catch _ { continue }
-    expect_as_predicted(snippet, steps, layout)
-    built += 1
+  samples = recipes.samples(2000, recipes.draw_mostly_white)
+  expect samples.size > 1250
+  for sample in samples {
+    layout = Layout { ..sample.layout, spaces_per_tab: 1 + Int(sample.seed % 3) }
+    expect_as_predicted(sample.snippet, sample.steps, layout)
   }
-
-  expect built > 1250
 }
 
 // Returns the text without its marks, and each stop's ranges. No recipe has a < or a > of its own.
@@ -464,15 +460,14 @@ fn unmarked(marked: Str) -> (List<u8>, Map<Int, List<Range>>) {
   (text, ranges)
 }
 
-fn expect_plain_as_predicted(
-  snippet: Snippet,
-  steps: [Step],
-  layout: Layout,
-  values: Map<Text, Text>,
-) {
-  expected = predict(steps, layout, values)
+// Checks the snippet text, and then the plain text with the sample's values.
+fn expect_both_as_predicted(sample: Sample, layout: Layout) {
+  expect_as_predicted(sample.snippet, sample.steps, layout)
+
+  values = sample.values()
+  expected = predict(sample.steps, layout, values)
   (text, ranges) = unmarked(expected.marked)
-  plain = snippet.to_plain(:bytes, layout, values)
+  plain = sample.snippet.to_plain(:bytes, layout, values)
   expect plain.text.bytes == text and plain.cursor == ranges[0][0].start
   for stop in plain.stops {
     expect (stop.mirrors + [stop.range]).sorted_by(range => range.start) == ranges[stop.number]
@@ -482,30 +477,14 @@ fn expect_plain_as_predicted(
 
 test "random snippets show their fallbacks, and any values, as the model says" {
   set_time_limit(120s)
-  var built = 0
-  for seed in 0..2000 {
-    steps = recipes.draw_with_variables(u64(seed))
-    layout = recipes.draw_layout(u64(seed))
-    snippet = recipes.build(steps) catch _ { continue }
-    expect_as_predicted(snippet, steps, layout)
-    expect_plain_as_predicted(snippet, steps, layout, recipes.draw_values(u64(seed), layout.indent))
-    built += 1
-  }
-
-  expect built > 1250
+  samples = recipes.samples(2000, recipes.draw_with_variables)
+  expect samples.size > 1250
+  for sample in samples { expect_both_as_predicted(sample, sample.layout) }
 }
 
 test "random snippets are trimmed as the model says, in both outputs" {
   set_time_limit(120s)
-  var built = 0
-  for seed in 0..2000 {
-    steps = recipes.draw_ragged(u64(seed))
-    layout = Layout { ..recipes.draw_layout(u64(seed)), trim_line_ends: true }
-    snippet = recipes.build(steps) catch _ { continue }
-    expect_as_predicted(snippet, steps, layout)
-    expect_plain_as_predicted(snippet, steps, layout, recipes.draw_values(u64(seed), layout.indent))
-    built += 1
-  }
-
-  expect built > 1250
+  samples = recipes.samples(2000, recipes.draw_ragged)
+  expect samples.size > 1250
+  for sample in samples { expect_both_as_predicted(sample, sample.trimming_layout()) }
 }

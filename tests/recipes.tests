@@ -29,6 +29,25 @@ fn parts_for(steps: [Step]) -> List<Part> fails snippets.Problem {
   })
 }
 
+// A random snippet that was accepted, with its recipe and the layout that its seed draws.
+pub data Sample { seed: u64, steps: List<Step>, snippet: Snippet, layout: Layout }
+
+// Builds the recipe of each seed below `seed_count`, and leaves out those that are refused.
+pub fn samples(seed_count: u64, draw_recipe: fn(u64) -> List<Step>) -> List<Sample> {
+  var accepted = List<Sample>()
+  for seed in 0..seed_count {
+    steps = draw_recipe(seed)
+    snippet = build(steps) catch _ { continue }
+    accepted.push(Sample { seed, steps, snippet, layout: draw_layout(seed) })
+  }
+
+  accepted
+}
+
+pub fn Sample.values(self) -> Map<Text, Text> { draw_values(@seed, @layout.indent) }
+
+pub fn Sample.trimming_layout(self) -> Layout { Layout { ..@layout, trim_line_ends: true } }
+
 // How many names one snippet has declared, and how many it has to by its end.
 type Names { declared: Int = 0, needed: Int = 0 }
 
@@ -36,6 +55,8 @@ pub fn draw(seed: u64) -> List<Step> {
   var rng = random.new(seed)
   draw_snippet(edit rng, depth: 3).0
 }
+
+pub fn draw_mostly_white(seed: u64) -> List<Step> { mostly_white(draw(seed)) }
 
 // Draws the same recipe with variables among its steps. Every third one is mostly white space.
 pub fn draw_with_variables(seed: u64) -> List<Step> {
@@ -127,7 +148,7 @@ pub fn draw_layout(seed: u64) -> Layout {
 }
 
 // Turns most of a recipe's characters into tabs, so that a line's white space runs past stops.
-pub fn mostly_white(steps: [Step]) -> List<Step> {
+fn mostly_white(steps: [Step]) -> List<Step> {
   steps.map(step => match step {
     :text(text) => Step.text(with_tabs(text))
     :blank(name, default) => Step.blank(name, mostly_white(default))

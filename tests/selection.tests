@@ -176,17 +176,14 @@ test "just the selection gives back random lines that are much like the indent" 
 
 test "wherever a value stands, its lines gain or lose nothing but indentation" {
   var checked = 0
-  for seed in 0..2000 {
-    snippet = recipes.build(recipes.draw_ragged(u64(seed))) catch _ { continue }
-    layout = Layout { ..recipes.draw_layout(u64(seed)), trim_line_ends: seed % 5 < 2 }
+  for sample in recipes.samples(2000, recipes.draw_ragged) {
+    layout = Layout { ..sample.layout, trim_line_ends: sample.seed % 5 < 2 }
 
     // Nothing that's drawn has a < or a > of its own, so those show where each value is.
-    values = Map.of(
-      recipes.draw_values(u64(seed), layout.indent).entry_list(),
-      entry => (copy entry.key, "<{entry.key}={entry.value}>"),
-    )
+    values =
+      Map.of(sample.values().entry_list(), entry => (copy entry.key, "<{entry.key}={entry.value}>"))
 
-    text = snippet.to_plain(:bytes, layout, values).text
+    text = sample.snippet.to_plain(:bytes, layout, values).text
     for place in text.split('<').list()[1..] {
       name = place.cut('=').0
       expect_whole("<{place.cut('>').0}>", name, values[name], layout)

@@ -85,9 +85,8 @@ fn is_in_mirror(plain: Plain, at: Int) -> Bool {
 // It's proved that a mirror has its blank's text, so this looks at all the rest.
 test "outside mirrors, asking for spaces changes just the tabs that start a line of the plain text" {
   var replaced = 0, kept = 0
-  for seed in 0..2000 {
-    snippet = recipes.build(recipes.mostly_white(recipes.draw(u64(seed)))) catch _ { continue }
-    with_tabs = snippet.to_plain(:bytes)
+  for sample in recipes.samples(2000, recipes.draw_mostly_white) {
+    with_tabs = sample.snippet.to_plain(:bytes)
     var expected = List<u8>(), starts_line = true
     for at, byte in with_tabs.text.bytes {
       if byte is not (' ' | '\t') { starts_line = byte == '\n' }
@@ -102,7 +101,7 @@ test "outside mirrors, asking for spaces changes just the tabs that start a line
       }
     }
 
-    with_spaces = snippet.to_plain(:bytes, two_spaces)
+    with_spaces = sample.snippet.to_plain(:bytes, two_spaces)
     var found = List<u8>()
     for at, byte in with_spaces.text.bytes {
       if not is_in_mirror(with_spaces, at) { found.push(byte) }

@@ -130,13 +130,11 @@ test "a linked blank counts as a mirror, and a mirror that's dropped doesn't cou
 
 test "each line of a random snippet loses only white space at its end, and the last loses nothing" {
   var shortened = 0
-  for seed in 0..2000 {
-    snippet = recipes.build(recipes.draw_ragged(u64(seed))) catch _ { continue }
-    layout = recipes.draw_layout(u64(seed))
-    values = recipes.draw_values(u64(seed), layout.indent)
-    whole = split_at_cr_and_lf(snippet.to_plain(:bytes, layout, values).text)
-    with_trimming = Layout { ..layout, trim_line_ends: true }
-    left = split_at_cr_and_lf(snippet.to_plain(:bytes, with_trimming, values).text)
+  for sample in recipes.samples(2000, recipes.draw_ragged) {
+    snippet = sample.snippet
+    values = sample.values()
+    whole = split_at_cr_and_lf(snippet.to_plain(:bytes, sample.layout, values).text)
+    left = split_at_cr_and_lf(snippet.to_plain(:bytes, sample.trimming_layout(), values).text)
     expect left.size == whole.size and left.last() == whole.last()
     for at, line in whole {
       expect line.strip_prefix(left[at]) is some(lost)

@@ -174,18 +174,14 @@ fn as_letters(steps: [Step]) -> List<Step> {
 
 test "whatever their fallbacks, random variables leave all the rest as letters would" {
   letters = Map.of(editor.known_variables, name => (copy name, copy "V"))
-  var built = 0
-  for seed in 0..1500 {
-    steps = recipes.draw_with_variables(u64(seed))
-    layout = recipes.draw_layout(u64(seed))
-    with_letters = recipes.build(as_letters(steps)) catch _ { continue }
-    expected = editor.expand(with_letters.to_snippet_text(layout))
-    found = editor.expand(recipes.build(steps).to_snippet_text(layout), letters)
+  with_letters = recipes.samples(1500, seed => as_letters(recipes.draw_with_variables(seed)))
+  expect with_letters.size > 1000
+  for sample in with_letters {
+    with_variables = recipes.build(recipes.draw_with_variables(sample.seed))
+    expected = editor.expand(sample.snippet.to_snippet_text(sample.layout))
+    found = editor.expand(with_variables.to_snippet_text(sample.layout), letters)
     expect found.marked == expected.marked and found.options == expected.options
-    built += 1
   }
-
-  expect built > 1000
 }
 
 test "any value arrives whole, and changes nothing around it" (start: Text, end: Text) {
