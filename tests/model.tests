@@ -21,13 +21,16 @@ type Node =
 type Token = char(Char) | open(Text) | close | variable_end
 type Refusal = own_mirror | link_to_nothing | names_lost(List<Text>)
 
+type Kind = default | choice | variable
+
+// What a blank or a variable holds. A choice has a row for each option, and the others have one.
+data Content { kind: Kind, rows: List<List<Node>> }
+
 type Model {
   values: Map<Text, Text>,
   indent: Text,
   snippet_count: Int = 0,
-  // Each blank's default, or all of its options, and what each variable shows.
-  contents: Map<Text, List<List<Node>>> = Map(),
-  choices: Set<Text> = Set(),
+  contents: Map<Text, Content> = Map(),
   same_as: Map<Text, Text> = Map(),
 }
 
@@ -72,11 +75,9 @@ fn Model.read(edit self, steps: [Step], edit reading: Reading, in_default: Bool)
       }
       :mirror(name) => nodes.push(:mirror("{here}/{name}"))
       :cursor => nodes.push(:blank("{here}/cursor"))
-      :blank(name, default) => nodes.push(@declare(name, [default], edit reading))
-      :choice(name, options) => {
-        @choices.add("{here}/{name}")
-        nodes.push(@declare(name, options.map(only_text), edit reading))
-      }
+      :blank(name, default) => nodes.push(@declare(name, :default, [default], edit reading))
+      :choice(name, options) =>
+        nodes.push(@declare(name, :choice, options.map(only_text), edit reading))
       :variable(name, fallback) => nodes.push(@read_variable(name, fallback, edit reading))
       :insert(inner_steps, links) => {
         inner = @read_snippet(inner_steps)
@@ -104,12 +105,17 @@ fn Model.read(edit self, steps: [Step], edit reading: Reading, in_default: Bool)
 
 fn only_text(text: Text) -> List<Step> { [:text(text)] }
 
-fn Model.declare(edit self, name: Str, contents: [List<Step>], edit reading: Reading) -> Node
-    fails Refusal {
+fn Model.declare(
+  edit self,
+  name: Str,
+  kind: Kind,
+  rows: [List<Step>],
+  edit reading: Reading,
+) -> Node fails Refusal {
   id = "{reading.number}/{name}"
   reading.order.push(id)
-  all_read = contents.map(steps => @read(steps, edit reading, in_default: true))
-  @contents[id] = all_read
+  all_read = rows.map(steps => @read(steps, edit reading, in_default: true))
+  @contents[id] = Content { kind, rows: all_read }
   :blank(id)
 }
 
@@ -124,7 +130,7 @@ fn Model.read_variable(edit self, name: Str, fallback: [Step], edit reading: Rea
     shown = shown.map(node => if node == :char('\t') { Node.tab_in_value } else { node })
   }
 
-  @contents[id] = [shown]
+  @contents[id] = Content { kind: :variable, rows: [shown] }
   :variable(id)
 }
 
@@ -141,11 +147,29 @@ fn as_selected(nodes: [Node], indent: [Node]) -> List<Node> {
   }
 }
 
+fn Model.link(edit self, inner: Finished, here: Int, links: [Link]) fails Refusal {
+  tokens = @unfold(inner.body, inside: [])
+  for link in links {
+    match link {
+      :mirror(name, _) | :expose(name, _) => {
+        if not tokens.has(:open(@resolve("{inner.number}/{name}"))) { fail :link_to_nothing }
+      }
+    }
+  }
+
+  for link in links {
+    match link {
+      :mirror(name, outer) => @same_as[@resolve("{inner.number}/{name}")] = "{here}/{outer}"
+      :expose(name, outer) => @same_as["{here}/{outer}"] = "{inner.number}/{name}"
+    }
+  }
+}
+
 // A blank that has lost its place takes that of its first mirror, in the body if there's one there.
 fn Model.give_places(edit self, edit body: List<Node>, shown: [Text]) {
   defaults = shown.filter(id => @contents.has(id))
   for id in shown {
-    rows = [body] + defaults.map(outer => @contents[outer][0])
+    rows = [body] + defaults.map(outer => @contents[outer].rows[0])
     if rows.any(row => row.has(:blank(id))) { continue }
 
     first = rows.find_where(row => row.any(node => @shows(node, id))) else panic("it isn't shown")
@@ -153,7 +177,7 @@ fn Model.give_places(edit self, edit body: List<Node>, shown: [Text]) {
     if first == 0 {
       body[at] = :blank(id)
     } else {
-      @contents[defaults[first - 1]][0][at] = :blank(id)
+      @contents[defaults[first - 1]].rows[0][at] = :blank(id)
     }
   }
 }
@@ -183,8 +207,9 @@ fn Model.indented(edit self, nodes: [Node], before: [Node]) -> List<Node> {
       else => {
         if node is (:blank(id) | :variable(id))
             and @resolve(id) == id
-            and @contents.get(id) is some(contents) {
-          @contents[id] = (copy contents).map(content => @indented(content, before + out))
+            and @contents.get(id) is some(content) {
+          rows = (copy content.rows).map(row => @indented(row, before + out))
+          @contents[id].rows = rows
         }
 
         out.push(node)
@@ -208,8 +233,9 @@ fn Model.spaced(edit self, nodes: [Node], before: [Node], width: Int) -> List<No
   for node in nodes {
     if node is (:blank(id) | :variable(id))
         and @resolve(id) == id
-        and @contents.get(id) is some(contents) {
-      @contents[id] = (copy contents).map(content => @spaced(content, before + out, width))
+        and @contents.get(id) is some(content) {
+      rows = (copy content.rows).map(row => @spaced(row, before + out, width))
+      @contents[id].rows = rows
     }
 
     if node == :char('\t') and is_line_blank(@unfold(before + out, inside: [])) {
@@ -227,7 +253,7 @@ fn is_line_blank(seen: [Token]) -> Bool {
   line.all(token => token is (:char(' ' | '\t') | :open(_) | :close))
 }
 
-fn laid_out(nodes: [Node], layout: Layout) -> List<Node> {
+fn with_endings_and_file_indent(nodes: [Node], layout: Layout) -> List<Node> {
   line_ending = if layout.line_ending is :crlf { "\r\n" } else { "\n" }
   var out = List<Node>()
   for at, node in nodes {
@@ -256,10 +282,11 @@ fn Model.sights(self, nodes: [Node], owner: Text) -> List<Sight> {
       :blank(alias) | :mirror(alias) => {
         id = @resolve(alias)
         out.push(:stop_start)
-        if @choices.has(id) {
+        content = @contents.get(id) else continue  // A cursor holds nothing.
+        if content.kind is :choice {
           out.push(:letter)
-        } else if @contents.get(id) is some([default]) {
-          out.append(@sights(default, id))
+        } else {
+          out.append(@sights(content.rows[0], id))
         }
       }
       else => panic("these nodes have been laid out")
@@ -279,8 +306,8 @@ fn Model.trimmed(edit self, body: [Node]) -> List<Node> {
   }
 
   for id in @contents.keys() {
-    if @choices.has(id) or id.starts_with("variable") { continue }
-    @contents[id] = [only_kept(@contents[id][0], id, kept)]
+    edit content = @contents[id]
+    if content.kind is :default { content.rows[0] = only_kept(content.rows[0], id, kept) }
   }
 
   only_kept(body, "body", kept)
@@ -297,24 +324,6 @@ fn only_kept(nodes: [Node], owner: Text, kept: Set<(Text, Size)>) -> List<Node> 
 
 fn nodes_of(text: Str) -> List<Node> { text.char_list().map(char => Node.char(char)) }
 
-fn Model.link(edit self, inner: Finished, here: Int, links: [Link]) fails Refusal {
-  tokens = @unfold(inner.body, inside: [])
-  for link in links {
-    match link {
-      :mirror(name, _) | :expose(name, _) => {
-        if not tokens.has(:open(@resolve("{inner.number}/{name}"))) { fail :link_to_nothing }
-      }
-    }
-  }
-
-  for link in links {
-    match link {
-      :mirror(name, outer) => @same_as[@resolve("{inner.number}/{name}")] = "{here}/{outer}"
-      :expose(name, outer) => @same_as["{here}/{outer}"] = "{inner.number}/{name}"
-    }
-  }
-}
-
 fn Model.resolve(self, id: Text) -> Text {
   if @same_as.get(id) is some(other) { @resolve(other) } else { id }
 }
@@ -328,15 +337,15 @@ fn Model.unfold(self, nodes: [Node], inside: List<Text>) -> List<Token> fails Re
       :unindented_break => tokens.push(:char('\n'))
       :start(_) | :line_break(_) => {}
       :variable(id) => {
-        tokens.append(@unfold(@contents[id][0], inside))
+        tokens.append(@unfold(@contents[id].rows[0], inside))
         tokens.push(:variable_end)
       }
       :blank(alias) | :mirror(alias) => {
         id = @resolve(alias)
         if inside.has(id) { fail :own_mirror }
         tokens.push(:open(id))
-        if @contents.get(id) is some([default, ..]) {
-          tokens.append(@unfold(default, inside + [id]))
+        if @contents.get(id) is some(content) {
+          tokens.append(@unfold(content.rows[0], inside + [id]))
         }
 
         tokens.push(:close)
@@ -357,10 +366,10 @@ fn predict(steps: [Step], layout: Layout, values: Map<Text, Text> = Map()) -> Ex
   var body = model.indented(snippet.body, before: [])
   if layout.spaces_per_tab is some(width) { body = model.spaced(body, [], width) }
   for id in model.contents.keys() {
-    for edit content in model.contents[id] { content = laid_out(content, layout) }
+    for edit row in model.contents[id].rows { row = with_endings_and_file_indent(row, layout) }
   }
 
-  body = laid_out(body, layout)
+  body = with_endings_and_file_indent(body, layout)
   if layout.trim_line_ends { body = model.trimmed(body) }
 
   tokens = model.unfold(body, inside: [])
@@ -375,7 +384,9 @@ fn predict(steps: [Step], layout: Layout, values: Map<Text, Text> = Map()) -> Ex
 
   var options = Map<Int, List<Text>>()
   for at, id in stops {
-    if model.choices.has(id) { options[at + 1] = model.contents[id].map(text_of) }
+    if model.contents.get(id) is some(content) and content.kind is :choice {
+      options[at + 1] = content.rows.map(text_of)
+    }
   }
 
   Expected { marked: marks.join("") + if snippet.cursor is none { "<0:>" } else { "" }, options }
