@@ -2,7 +2,7 @@
 
 part proofs/dollar, proofs/dollar_stops
 
-import ./grammar { Scan, scan, scan_on, settled }
+import ./grammar { Scan, scan, settled }
 import ./template { Blank, Piece, Template }
 import ./variables { Name, Variable }
 

@@ -71,7 +71,7 @@ pub fn Template.variable_names(self) -> Set<Text> {
 
 fn add_variable_names(pieces: [Piece], edit names: Set<Text>) {
   claim every name: Text {
-    names.has(name) == ((old names).has(name) or use_variable(pieces, name))
+    names.has(name) == ((old names).has(name) or any_piece_uses(pieces, name))
   }
 
   for piece in pieces {

@@ -25,7 +25,7 @@ pub fn trim(edit template: Template) {
 // only then can that lose its last spaces. This neither spells a mirror out nor recurses, since a
 // chain of them may be far too long for either.
 fn find_line_ends(template: Template) -> List<Bool> {
-  claim fits_marks(template, result, [])
+  claim marks_hold_throughout(template, result, [])
 
   var ends_line = List.filled(template.blanks.size, true), mid_line = List<Size>()
   add_mid_line(template.before, false, edit mid_line)
@@ -34,7 +34,7 @@ fn find_line_ends(template: Template) -> List<Bool> {
 
   // If a default doesn't end a line, nor does a blank that's shown at its end.
   while mid_line.pop() is some(index) {
-    invariant fits_marks(template, ends_line, mid_line)
+    invariant marks_hold_throughout(template, ends_line, mid_line)
 
     if ends_line[index] {
       ends_line[index] = false
@@ -50,7 +50,7 @@ fn add_mid_line(pieces: [Piece], ends_line: Bool, edit mid_line: List<Size>) {
   claim every index in old mid_line { mid_line.has(index) }
   claim every at, piece in pieces {
     if piece.index() is some(index) {
-      lead_to_break(pieces[at + 1..], ends_line) or mid_line.has(index)
+      pieces_reach_break(pieces[at + 1..], ends_line) or mid_line.has(index)
     }
   }
 
@@ -81,17 +81,18 @@ fn trim_pieces(edit pieces: List<Piece>, ends_line: Bool) {
 // Says whether trimming works back as far as the start of these pieces. `ends_line` says whether it
 // gets to their end, from a line break after them.
 fn is_line_end(following: [Piece], ends_line: Bool) -> Bool {
-  claim result == lead_to_break(following, ends_line)
+  claim result == pieces_reach_break(following, ends_line)
 
   for at, piece in following {
-    invariant lead_to_break(following, ends_line) == lead_to_break(following[at..], ends_line)
+    invariant pieces_reach_break(following, ends_line)
+      == pieces_reach_break(following[at..], ends_line)
 
     :text(text) = piece else return false
     rest = text.trim_start_chars(indenting)
     proof lines.white_space_is_passed(
       text,
       text.size - rest.size,
-      lead_to_break(following[at + 1..], ends_line),
+      pieces_reach_break(following[at + 1..], ends_line),
     )
     if rest.get(0) is some(byte) { return breaking.has(byte) }
   }

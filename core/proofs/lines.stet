@@ -42,9 +42,13 @@ pub spec fn starts_with_break(text: [u8]) -> Bool { text.first() is some('\r' | 
 
 // Says whether a line break comes next after any spaces and tabs. `ends_line` says that of whatever
 // follows this text.
-pub spec fn leads_to_break(text: [u8], ends_line: Bool) -> Bool {
+pub spec fn text_reaches_break(text: [u8], ends_line: Bool) -> Bool {
   first = text.first() else return ends_line
-  if first is (' ' | '\t') { leads_to_break(text[1..], ends_line) } else { starts_with_break(text) }
+  if first is (' ' | '\t') {
+    text_reaches_break(text[1..], ends_line)
+  } else {
+    starts_with_break(text)
+  }
 }
 
 spec data Sequel { text: List<u8> }
@@ -75,7 +79,7 @@ pub proof fn stripping_joins(first: [u8], second: [u8], rest: [u8]) {
 
 pub proof fn break_comes_first(text: [u8], ends_line: Bool, rest: [u8]) {
   require not ends_line or starts_with_break(rest)
-  claim if leads_to_break(text, ends_line) { starts_with_break(stripped(text, rest)) }
+  claim if text_reaches_break(text, ends_line) { starts_with_break(stripped(text, rest)) }
 
   if text.size > 0 {
     stripping_joins([text[0]], text[1..], rest)
@@ -109,7 +113,7 @@ proof fn line_is_trimmed(new: [u8], was: [u8], line: Str, ends_line: Bool) {
 
 pub proof fn white_space_is_passed(text: [u8], count: Int, ends_line: Bool) {
   require 0 <= count <= text.size and every at in 0..count { text[at] is (' ' | '\t') }
-  claim leads_to_break(text, ends_line) == leads_to_break(text[count..], ends_line)
+  claim text_reaches_break(text, ends_line) == text_reaches_break(text[count..], ends_line)
 
   if count > 0 { white_space_is_passed(text[1..], count - 1, ends_line) }
 }

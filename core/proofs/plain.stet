@@ -12,12 +12,14 @@ proof fn encoding_joins(first: Str, second: Str, unit: Unit) {
   utf16_join(first, second)
 }
 
-// Returns the text of some pieces, leaving out any blanks below this depth.
-spec fn unfolded(pieces: [Piece], blanks: [Blank], unit: Unit, depth: Int) -> [Int] {
+// Returns the text that the user sees of some pieces, in this unit, leaving out any blanks below
+// this depth. It encodes each text by itself, just as the writer counts them. Trimming's proof has
+// `seen_bytes` instead, since it takes texts apart a byte at a time and has no use for a unit.
+spec fn seen_in_unit(pieces: [Piece], blanks: [Blank], unit: Unit, depth: Int) -> [Int] {
   decreases (max(depth, 0), pieces.size)
 
   last = pieces.last() else return []
-  before = unfolded(pieces[..pieces.size - 1], blanks, unit, depth)
+  before = seen_in_unit(pieces[..pieces.size - 1], blanks, unit, depth)
   match last {
     :text(text) => before + encoded(text, unit)
     :variable(variable) => before + encoded(variable.shown(), unit)
@@ -25,7 +27,7 @@ spec fn unfolded(pieces: [Piece], blanks: [Blank], unit: Unit, depth: Int) -> [I
     :blank(index) | :mirror(index) => {
       if depth <= 0 or index >= blanks.size { return before }
       match blanks[index].content {
-        :default(inner) => before + unfolded(inner, blanks, unit, depth - 1)
+        :default(inner) => before + seen_in_unit(inner, blanks, unit, depth - 1)
         :choice(options) => if options.size > 0 {
           before + encoded(options[0], unit)
         } else {
@@ -46,7 +48,7 @@ spec fn settles_by(
   text: [Int],
 ) -> Bool {
   every depth: Depth {
-    if depth.levels >= enough.levels { unfolded(pieces, blanks, unit, depth.levels) == text }
+    if depth.levels >= enough.levels { seen_in_unit(pieces, blanks, unit, depth.levels) == text }
   }
 }
 
@@ -93,7 +95,7 @@ proof fn at_depth(
   text: [Int],
 ) {
   require settles_by(enough, pieces, blanks, unit, text), depth.levels >= enough.levels
-  claim unfolded(pieces, blanks, unit, depth.levels) == text
+  claim seen_in_unit(pieces, blanks, unit, depth.levels) == text
 }
 
 spec fn shown_pieces(blank: Blank) -> [Piece] {
@@ -116,7 +118,7 @@ proof fn blank_was_added(before: Writer, after: Writer, index: Size, blanks: [Bl
     enough = Depth { levels: max(a.levels, 0) + 1 }
     prove every depth: Depth {
       if depth.levels >= enough.levels {
-        unfolded([:blank(index)], blanks, unit, depth.levels) == text
+        seen_in_unit([:blank(index)], blanks, unit, depth.levels) == text
       }
     } by {
       at_depth(a, Depth { levels: depth.levels - 1 }, inner, blanks, unit, text)

@@ -137,11 +137,11 @@ pub spec fn have_distinct_names(blanks: [Blank]) -> Bool {
 
 // Says whether this variable is in the body or in any default, or in a fallback there.
 pub spec fn Template.uses_variable(self, name: Text) -> Bool {
-  use_variable(@before, name)
-    or use_variable(@after, name)
-    or any blank in @blanks { use_variable(blank.pieces(), name) }
+  any_piece_uses(@before, name)
+    or any_piece_uses(@after, name)
+    or any blank in @blanks { any_piece_uses(blank.pieces(), name) }
 }
 
-spec fn use_variable(pieces: [Piece], name: Text) -> Bool {
+spec fn any_piece_uses(pieces: [Piece], name: Text) -> Bool {
   any piece in pieces { piece is :variable(variable) and variable.uses(name) }
 }

@@ -11,14 +11,18 @@ spec fn differ_only_at_line_ends(new: Template, was: Template) -> Bool {
 
 // Returns the text that the user first sees, leaving out any blanks below this depth.
 spec fn whole_text(template: Template, depth: Int) -> [u8] {
-  seen(template.before, template.blanks, depth) + seen(template.after, template.blanks, depth)
+  seen_bytes(template.before, template.blanks, depth)
+    + seen_bytes(template.after, template.blanks, depth)
 }
 
-spec fn seen(pieces: [Piece], blanks: [Blank], depth: Int) -> [u8] {
+// Returns the bytes that the user sees of some pieces, leaving out any blanks below this depth.
+// Plain text's proof has `seen_in_unit` instead, which encodes each text. That gives a list of
+// Ints, and `stripped` needs a text's own bytes.
+spec fn seen_bytes(pieces: [Piece], blanks: [Blank], depth: Int) -> [u8] {
   decreases (max(depth, 0), pieces.size)
 
   last = pieces.last() else return []
-  before = seen(pieces[..pieces.size - 1], blanks, depth)
+  before = seen_bytes(pieces[..pieces.size - 1], blanks, depth)
   match last {
     :text(text) => before + text.bytes
     :variable(variable) => before + variable.shown()
@@ -26,40 +30,46 @@ spec fn seen(pieces: [Piece], blanks: [Blank], depth: Int) -> [u8] {
     :blank(index) | :mirror(index) => {
       if depth <= 0 or index >= blanks.size { return before }
       match blanks[index].content {
-        :default(inner) => before + seen(inner, blanks, depth - 1)
+        :default(inner) => before + seen_bytes(inner, blanks, depth - 1)
         :choice(options) => if options.size > 0 { before + options[0].bytes } else { before }
       }
     }
   }
 }
 
-spec fn lead_to_break(following: [Piece], ends_line: Bool) -> Bool {
+// Says whether a line break comes next in these pieces, after nothing but texts' spaces and tabs.
+// `ends_line` says that of whatever follows them.
+spec fn pieces_reach_break(following: [Piece], ends_line: Bool) -> Bool {
   first = following.first() else return ends_line
-  first is :text(text) and lines.leads_to_break(text, lead_to_break(following[1..], ends_line))
+  first is :text(text)
+    and lines.text_reaches_break(text, pieces_reach_break(following[1..], ends_line))
 }
 
 // Says whether each blank in these pieces that's marked as ending a line really does, or is still
 // waiting to lose its mark.
-spec fn fit_marks(pieces: [Piece], ends_line: Bool, marks: [Bool], pending: [Size]) -> Bool {
+spec fn marks_hold_in(pieces: [Piece], ends_line: Bool, marks: [Bool], pending: [Size]) -> Bool {
   every at, piece in pieces {
     if piece.index() is some(index) and index < marks.size and marks[index] {
-      lead_to_break(pieces[at + 1..], ends_line) or pending.has(index)
+      pieces_reach_break(pieces[at + 1..], ends_line) or pending.has(index)
     }
   }
 }
 
-spec fn fits_marks(template: Template, marks: [Bool], pending: [Size]) -> Bool {
+// Says that of the body and of every default.
+spec fn marks_hold_throughout(template: Template, marks: [Bool], pending: [Size]) -> Bool {
   marks.size == template.blanks.size
-    and fit_marks(template.before, false, marks, pending)
-    and fit_marks(template.after, false, marks, pending)
-    and every at, blank in template.blanks { fit_marks(blank.pieces(), marks[at], marks, pending) }
+    and marks_hold_in(template.before, false, marks, pending)
+    and marks_hold_in(template.after, false, marks, pending)
+    and every at, blank in template.blanks {
+      marks_hold_in(blank.pieces(), marks[at], marks, pending)
+    }
 }
 
 // Says whether `new` is what's left of the first `count` pieces.
 spec fn are_trimmed(new: [Piece], was: [Piece], count: Int, ends_line: Bool) -> Bool {
   if count <= 0 or count > was.size { return new.size == 0 }
 
-  is_at_end = lead_to_break(was[count..], ends_line)
+  is_at_end = pieces_reach_break(was[count..], ends_line)
   is_gone = was[count - 1] is :text(text) and lines.is_trimmed([], text, is_at_end)
   if is_gone and are_trimmed(new, was, count - 1, ends_line) { return true }
 
@@ -86,7 +96,7 @@ spec fn is_trimmed(new: Blank, was: Blank, ends_line: Bool) -> Bool {
 
 spec fn have_trimmed_defaults(new: [Blank], was: [Blank], marks: [Bool]) -> Bool {
   new.size == was.size and marks.size == was.size and every at, blank in was {
-    is_trimmed(new[at], blank, marks[at]) and fit_marks(blank.pieces(), marks[at], marks, [])
+    is_trimmed(new[at], blank, marks[at]) and marks_hold_in(blank.pieces(), marks[at], marks, [])
   }
 }
 
@@ -103,35 +113,36 @@ proof fn pieces_are_alike(
   rest: [u8],
 ) {
   require have_trimmed_defaults(new_blanks, blanks, marks) and 0 <= count <= was.size
-  require are_trimmed(new, was, count, ends_line) and fit_marks(was, ends_line, marks, [])
-  require if lead_to_break(was[count..], ends_line) { lines.starts_with_break(rest) }
-  claim stripped(seen(new, new_blanks, depth), rest)
-    == stripped(seen(was[..count], blanks, depth), rest)
+  require are_trimmed(new, was, count, ends_line) and marks_hold_in(was, ends_line, marks, [])
+  require if pieces_reach_break(was[count..], ends_line) { lines.starts_with_break(rest) }
+  claim stripped(seen_bytes(new, new_blanks, depth), rest)
+    == stripped(seen_bytes(was[..count], blanks, depth), rest)
   decreases (max(depth, 0), count)
 
   if count > 0 {
     piece = was[count - 1]
-    shown = seen([piece], blanks, depth)
+    shown = seen_bytes([piece], blanks, depth)
     next = stripped(shown, rest)
-    prove seen(was[..count], blanks, depth) == seen(was[..count - 1], blanks, depth) + shown
-    lines.stripping_joins(seen(was[..count - 1], blanks, depth), shown, rest)
+    prove seen_bytes(was[..count], blanks, depth)
+      == seen_bytes(was[..count - 1], blanks, depth) + shown
+    lines.stripping_joins(seen_bytes(was[..count - 1], blanks, depth), shown, rest)
     if piece is :text(text) {
-      lines.break_comes_first(text, lead_to_break(was[count..], ends_line), rest)
+      lines.break_comes_first(text, pieces_reach_break(was[count..], ends_line), rest)
     }
 
     // If trimming gets past this piece, a line break really does come next.
-    prove if lead_to_break(was[count - 1..], ends_line) { lines.starts_with_break(next) }
+    prove if pieces_reach_break(was[count - 1..], ends_line) { lines.starts_with_break(next) }
 
     if piece is :text(text)
-        and lines.is_trimmed([], text, lead_to_break(was[count..], ends_line))
+        and lines.is_trimmed([], text, pieces_reach_break(was[count..], ends_line))
         and are_trimmed(new, was, count - 1, ends_line) {
-      lines.trimmed_is_alike([], text, lead_to_break(was[count..], ends_line), rest)
+      lines.trimmed_is_alike([], text, pieces_reach_break(was[count..], ends_line), rest)
       pieces_are_alike(new, was, count - 1, ends_line, new_blanks, blanks, marks, depth, next)
     } else {
       earlier = new[..new.size - 1]
       last = new[new.size - 1]
       if piece is :text(text) and last is :text(left) {
-        lines.trimmed_is_alike(left, text, lead_to_break(was[count..], ends_line), rest)
+        lines.trimmed_is_alike(left, text, pieces_reach_break(was[count..], ends_line), rest)
       }
 
       if piece.index() is some(index) and depth > 0 and index < blanks.size {
@@ -149,15 +160,20 @@ proof fn pieces_are_alike(
         )
       }
 
-      prove stripped(seen([last], new_blanks, depth), rest) == next
-      lines.stripping_joins(seen(earlier, new_blanks, depth), seen([last], new_blanks, depth), rest)
+      prove stripped(seen_bytes([last], new_blanks, depth), rest) == next
+      lines.stripping_joins(
+        seen_bytes(earlier, new_blanks, depth),
+        seen_bytes([last], new_blanks, depth),
+        rest,
+      )
       pieces_are_alike(earlier, was, count - 1, ends_line, new_blanks, blanks, marks, depth, next)
     }
   }
 }
 
 proof fn templates_are_alike(new: Template, was: Template, marks: [Bool]) {
-  require fits_marks(was, marks, []) and have_trimmed_defaults(new.blanks, was.blanks, marks)
+  require marks_hold_throughout(was, marks, [])
+    and have_trimmed_defaults(new.blanks, was.blanks, marks)
   require are_trimmed(new.before, was.before, was.before.size, false)
   require are_trimmed(new.after, was.after, was.after.size, false)
   claim differ_only_at_line_ends(new, was)
@@ -165,7 +181,7 @@ proof fn templates_are_alike(new: Template, was: Template, marks: [Bool]) {
   prove every depth: Int {
     stripped(whole_text(new, depth), []) == stripped(whole_text(was, depth), [])
   } by {
-    after = seen(was.after, was.blanks, depth)
+    after = seen_bytes(was.after, was.blanks, depth)
     pieces_are_alike(
       new.after,
       was.after,
@@ -188,10 +204,10 @@ proof fn templates_are_alike(new: Template, was: Template, marks: [Bool]) {
       depth,
       stripped(after, []),
     )
-    lines.stripping_joins(seen(was.before, was.blanks, depth), after, [])
+    lines.stripping_joins(seen_bytes(was.before, was.blanks, depth), after, [])
     lines.stripping_joins(
-      seen(new.before, new.blanks, depth),
-      seen(new.after, new.blanks, depth),
+      seen_bytes(new.before, new.blanks, depth),
+      seen_bytes(new.after, new.blanks, depth),
       [],
     )
   }
