@@ -51,6 +51,8 @@ pub spec fn text_reaches_break(text: [u8], ends_line: Bool) -> Bool {
   }
 }
 
+// The text that follows another. An `every` over a bare list covers only the sizes that code can
+// hold, and spelled-out mirrors may be longer than that. A spec record's list has no limit.
 spec data Sequel { text: List<u8> }
 
 // Says whether two texts differ only in white space that ends a line, whatever follows them. With

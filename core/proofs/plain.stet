@@ -38,6 +38,8 @@ spec fn seen_in_unit(pieces: [Piece], blanks: [Blank], unit: Unit, depth: Int) -
   }
 }
 
+// An `any` or an `every` over a bare Int covers only 64 bits. A spec record's Int has no limit, so
+// the proof can always go one level deeper.
 spec data Depth { levels: Int }
 
 spec fn settles_by(
