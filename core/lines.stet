@@ -4,9 +4,6 @@ part proofs/lines
 
 pub const indenting = ascii_set(" \t")
 
-// Once a text is laid out, a line break may begin with a CR.
-pub const breaking = ascii_set("\r\n")
-
 // An empty line's indentation is held back until there's something to put after it.
 type Progress = empty | in_indent | past_indent
 
@@ -134,27 +131,5 @@ pub fn with_line_feeds(text: Str) -> Text {
   }
 
   out.add(rest)
-  out
-}
-
-// Removes the spaces and tabs just before each line break, and the last ones if they end a line
-// too.
-pub fn trimmed(text: Str, ends_line: Bool) -> Text {
-  claim is_trimmed(result, text, ends_line)
-
-  var out = "", rest = text
-  while rest.find_in(breaking) is some(at) {
-    invariant rest.size <= text.size and rest.bytes == text.bytes[text.size - rest.size..]
-    invariant is_trimmed(out, text.bytes[..text.size - rest.size], false)
-
-    spec done = text.bytes[..text.size - rest.size]
-    proof line_is_trimmed(out, done, rest[..at], true)
-    out.add(rest[..at].trim_end_chars(indenting))
-    out.push(rest[at])
-    rest = rest[at + 1..]
-  }
-
-  proof line_is_trimmed(out, text.bytes[..text.size - rest.size], rest, ends_line)
-  out.add(if ends_line { rest.trim_end_chars(indenting) } else { rest })
   out
 }

@@ -1,9 +1,12 @@
 // Removes the spaces and tabs that end a line, from a template that has been laid out.
 
-part proofs/trimming
+part proofs/trimming, proofs/trimming_text
 
-import ./lines { breaking, indenting, stripped }
+import ./lines { indenting }
 import ./template { Blank, Piece, Template, have_same_stops }
+
+// Once a text is laid out, a line break may begin with a CR.
+const breaking = ascii_set("\r\n")
 
 pub fn trim(edit template: Template) {
   claim template.has_same_stops(old template)
@@ -68,7 +71,7 @@ fn trim_pieces(edit pieces: List<Piece>, ends_line: Bool) {
   var out = List<Piece>()
   for at, piece in pieces {
     if piece is :text(text) {
-      left = lines.trimmed(text, is_line_end(pieces[at + 1..], ends_line))
+      left = trimmed(text, is_line_end(pieces[at + 1..], ends_line))
       if not left.is_empty() { out.push(:text(left)) }
     } else {
       out.push(piece)
@@ -89,7 +92,7 @@ fn is_line_end(following: [Piece], ends_line: Bool) -> Bool {
 
     :text(text) = piece else return false
     rest = text.trim_start_chars(indenting)
-    proof lines.white_space_is_passed(
+    proof white_space_is_passed(
       text,
       text.size - rest.size,
       pieces_reach_break(following[at + 1..], ends_line),
@@ -98,4 +101,26 @@ fn is_line_end(following: [Piece], ends_line: Bool) -> Bool {
   }
 
   ends_line
+}
+
+// Removes the spaces and tabs just before each line break, and the last ones if they end a line
+// too.
+fn trimmed(text: Str, ends_line: Bool) -> Text {
+  claim is_trimmed_text(result, text, ends_line)
+
+  var out = "", rest = text
+  while rest.find_in(breaking) is some(at) {
+    invariant rest.size <= text.size and rest.bytes == text.bytes[text.size - rest.size..]
+    invariant is_trimmed_text(out, text.bytes[..text.size - rest.size], false)
+
+    spec done = text.bytes[..text.size - rest.size]
+    proof line_is_trimmed(out, done, rest[..at], true)
+    out.add(rest[..at].trim_end_chars(indenting))
+    out.push(rest[at])
+    rest = rest[at + 1..]
+  }
+
+  proof line_is_trimmed(out, text.bytes[..text.size - rest.size], rest, ends_line)
+  out.add(if ends_line { rest.trim_end_chars(indenting) } else { rest })
+  out
 }

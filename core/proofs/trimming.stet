@@ -41,8 +41,7 @@ spec fn seen_bytes(pieces: [Piece], blanks: [Blank], depth: Int) -> [u8] {
 // `ends_line` says that of whatever follows them.
 spec fn pieces_reach_break(following: [Piece], ends_line: Bool) -> Bool {
   first = following.first() else return ends_line
-  first is :text(text)
-    and lines.text_reaches_break(text, pieces_reach_break(following[1..], ends_line))
+  first is :text(text) and text_reaches_break(text, pieces_reach_break(following[1..], ends_line))
 }
 
 // Says whether each blank in these pieces that's marked as ending a line really does, or is still
@@ -70,7 +69,7 @@ spec fn are_trimmed(new: [Piece], was: [Piece], count: Int, ends_line: Bool) -> 
   if count <= 0 or count > was.size { return new.size == 0 }
 
   is_at_end = pieces_reach_break(was[count..], ends_line)
-  is_gone = was[count - 1] is :text(text) and lines.is_trimmed([], text, is_at_end)
+  is_gone = was[count - 1] is :text(text) and is_trimmed_text([], text, is_at_end)
   if is_gone and are_trimmed(new, was, count - 1, ends_line) { return true }
 
   last = new.last() else return false
@@ -80,13 +79,13 @@ spec fn are_trimmed(new: [Piece], was: [Piece], count: Int, ends_line: Bool) -> 
 
 spec fn is_left_of(new: Piece, was: Piece, ends_line: Bool) -> Bool {
   if was is :text(text) {
-    new is :text(left) and lines.is_trimmed(left, text, ends_line)
+    new is :text(left) and is_trimmed_text(left, text, ends_line)
   } else {
     new == was
   }
 }
 
-spec fn is_trimmed(new: Blank, was: Blank, ends_line: Bool) -> Bool {
+spec fn is_trimmed_blank(new: Blank, was: Blank, ends_line: Bool) -> Bool {
   if was.content is :default(pieces) {
     new.content is :default(left) and are_trimmed(left, pieces, pieces.size, ends_line)
   } else {
@@ -96,7 +95,8 @@ spec fn is_trimmed(new: Blank, was: Blank, ends_line: Bool) -> Bool {
 
 spec fn have_trimmed_defaults(new: [Blank], was: [Blank], marks: [Bool]) -> Bool {
   new.size == was.size and marks.size == was.size and every at, blank in was {
-    is_trimmed(new[at], blank, marks[at]) and marks_hold_in(blank.pieces(), marks[at], marks, [])
+    is_trimmed_blank(new[at], blank, marks[at])
+      and marks_hold_in(blank.pieces(), marks[at], marks, [])
   }
 }
 
@@ -114,7 +114,7 @@ proof fn pieces_are_alike(
 ) {
   require have_trimmed_defaults(new_blanks, blanks, marks) and 0 <= count <= was.size
   require are_trimmed(new, was, count, ends_line) and marks_hold_in(was, ends_line, marks, [])
-  require if pieces_reach_break(was[count..], ends_line) { lines.starts_with_break(rest) }
+  require if pieces_reach_break(was[count..], ends_line) { starts_with_break(rest) }
   claim stripped(seen_bytes(new, new_blanks, depth), rest)
     == stripped(seen_bytes(was[..count], blanks, depth), rest)
   decreases (max(depth, 0), count)
@@ -125,24 +125,24 @@ proof fn pieces_are_alike(
     next = stripped(shown, rest)
     prove seen_bytes(was[..count], blanks, depth)
       == seen_bytes(was[..count - 1], blanks, depth) + shown
-    lines.stripping_joins(seen_bytes(was[..count - 1], blanks, depth), shown, rest)
+    stripping_joins(seen_bytes(was[..count - 1], blanks, depth), shown, rest)
     if piece is :text(text) {
-      lines.break_comes_first(text, pieces_reach_break(was[count..], ends_line), rest)
+      break_comes_first(text, pieces_reach_break(was[count..], ends_line), rest)
     }
 
     // If trimming gets past this piece, a line break really does come next.
-    prove if pieces_reach_break(was[count - 1..], ends_line) { lines.starts_with_break(next) }
+    prove if pieces_reach_break(was[count - 1..], ends_line) { starts_with_break(next) }
 
     if piece is :text(text)
-        and lines.is_trimmed([], text, pieces_reach_break(was[count..], ends_line))
+        and is_trimmed_text([], text, pieces_reach_break(was[count..], ends_line))
         and are_trimmed(new, was, count - 1, ends_line) {
-      lines.trimmed_is_alike([], text, pieces_reach_break(was[count..], ends_line), rest)
+      trimmed_is_alike([], text, pieces_reach_break(was[count..], ends_line), rest)
       pieces_are_alike(new, was, count - 1, ends_line, new_blanks, blanks, marks, depth, next)
     } else {
       earlier = new[..new.size - 1]
       last = new[new.size - 1]
       if piece is :text(text) and last is :text(left) {
-        lines.trimmed_is_alike(left, text, pieces_reach_break(was[count..], ends_line), rest)
+        trimmed_is_alike(left, text, pieces_reach_break(was[count..], ends_line), rest)
       }
 
       if piece.index() is some(index) and depth > 0 and index < blanks.size {
@@ -161,7 +161,7 @@ proof fn pieces_are_alike(
       }
 
       prove stripped(seen_bytes([last], new_blanks, depth), rest) == next
-      lines.stripping_joins(
+      stripping_joins(
         seen_bytes(earlier, new_blanks, depth),
         seen_bytes([last], new_blanks, depth),
         rest,
@@ -204,8 +204,8 @@ proof fn templates_are_alike(new: Template, was: Template, marks: [Bool]) {
       depth,
       stripped(after, []),
     )
-    lines.stripping_joins(seen_bytes(was.before, was.blanks, depth), after, [])
-    lines.stripping_joins(
+    stripping_joins(seen_bytes(was.before, was.blanks, depth), after, [])
+    stripping_joins(
       seen_bytes(new.before, new.blanks, depth),
       seen_bytes(new.after, new.blanks, depth),
       [],
