@@ -72,6 +72,9 @@ A **link** ties a blank of an inserted snippet, by its `inner` name, to a name i
 | `:mirror(inner, outer)` | The inner blank gives up its default, and becomes a mirror of the outer one. |
 | `:expose(inner, outer)` | The inner blank gets a name in the outer snippet, so that siblings and snippets further out can link to it. |
 
+When a blank gives up its default, the blanks in that default are dropped too, unless they're still
+mirrored elsewhere.
+
 `Snippet(parts)` fails with a `Problem` for a name that's unknown, declared twice or linked twice, a
 default that contains its own mirror, a choice with no options or an empty one, a second cursor, a
 cursor in a default, or a variable with a wrong name or fallback.
