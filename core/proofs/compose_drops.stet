@@ -90,6 +90,7 @@ proof fn nothing_is_missed(draft: Draft, made: Template, asked: Outline, origins
   claim every name: Text { not refusals.is_dropped(asked, name) }
   claim every name: Text { not refusals.is_on_circle(asked.slots, name) }
 
+  // No name was lost, so each slot that has one was kept.
   prove every index, slot in asked.slots {
     if slot.role is :named(_) { origins.has(index) }
   }

@@ -96,6 +96,7 @@ proof fn gaps_are_closed(
       }
     }
   } by {
+    // This default calls for each blank that it shows.
     prove every index: Size {
       if show(kept[at].pieces(), index) { is_called_for(index, is_shown, was) }
     }
