@@ -13,8 +13,8 @@ Server Protocol read, without its transforms. **Plain text** is what the user fi
 where each stop is, for an editor that has no snippets.
 
 ## Use it
-Add this folder to your project with `stet add DIR scope/snippets`. This program builds a snippet for
-an HTML tag, uses it twice in a larger one, and writes both outputs:
+Add this folder to your project with `stet add DIR scope/snippets`. This program builds a snippet
+for an HTML tag, uses it twice in a larger one, and writes both outputs:
 ```stet
 import scope/snippets { Snippet }
 
@@ -89,8 +89,8 @@ TextMate,** which runs what's between them as a shell command.
 
 `to_plain(unit)` returns the `text`, its `stops` in visiting order, and the final `cursor`. The unit
 says whether positions count `:bytes`, `:utf16` units or `:code_points`. Each stop has a `number`, a
-`range`, the ranges of its `mirrors`, and a choice's `options`. It has a `name` only if the outermost
-snippet declared or exposed it.
+`range`, the ranges of its `mirrors`, and a choice's `options`. It has a `name` only if the
+outermost snippet declared or exposed it.
 
 ## Layout
 A `Layout` fits a snippet to the file that it's going into. Both outputs take one as an optional
@@ -112,8 +112,8 @@ placed on. A mirror isn't: it has its blank's text, indentation and all.
 
 **The line after an inserted snippet's final line break is indented like that snippet.** A decorator
 needs that: the text `\t`, an inserted `@cache\n` and the text `def f` give `\t@cache\n\tdef f`. But
-the text `if c:\n\t`, an inserted `a()\n` and the text `b()` put `b()` inside the `if`. To avoid that,
-move the break to the outer text: insert `a()`, and follow it with `\nb()`.
+the text `if c:\n\t`, an inserted `a()\n` and the text `b()` put `b()` inside the `if`. To avoid
+that, move the break to the outer text: insert `a()`, and follow it with `\nb()`.
 
 ### Tabs
 `spaces_per_tab` replaces a tab only if nothing but spaces and tabs comes before it on its line, in
@@ -124,9 +124,9 @@ the text as the user first sees it. So a tab in the middle of a line of code sta
   copies its blank, tabs and all.
 
 ### Trimming
-With `Layout { trim_line_ends: true }`, both outputs lose the spaces and tabs that come just before a
-line break. It's off by default. It's judged on the text as the user first sees it, after the rest of
-the layout, and positions count what's left.
+With `Layout { trim_line_ends: true }`, both outputs lose the spaces and tabs that come just before
+a line break. It's off by default. It's judged on the text as the user first sees it, after the rest
+of the layout, and positions count what's left.
 
 | Parts | Trimmed snippet text |
 |-|-|
@@ -134,8 +134,8 @@ the layout, and positions count what's left.
 | `:blank("a", "TODO: "), :text(" \n")` | `${1:TODO:}\n$0` |
 | `:text("return "), :blank("a", ""), :text(" \n")` | `return $1\n$0` |
 
-- The white space may come from texts, inserted snippets, defaults or added indentation. A default may
-  end up empty.
+- The white space may come from texts, inserted snippets, defaults or added indentation. A default
+  may end up empty.
 - Trimming works back from the line break, and halts at the cursor, or at the start of a blank or a
   mirror, since the user may put something there.
 - A choice or a variable counts as one letter, even through a mirror. Options, fallbacks and values
@@ -195,19 +195,20 @@ The names are `TM_SELECTED_TEXT`, `TM_CURRENT_LINE`, `TM_CURRENT_WORD`, `TM_LINE
 `TM_LINE_NUMBER`, `TM_FILENAME`, `TM_FILENAME_BASE`, `TM_DIRECTORY`, `TM_FILEPATH`,
 `RELATIVE_FILEPATH`, `WORKSPACE_NAME`, `CLIPBOARD`, `CURRENT_YEAR`, `CURRENT_MONTH`, `CURRENT_DATE`,
 `LINE_COMMENT`, `BLOCK_COMMENT_START` and `BLOCK_COMMENT_END`. Any other fails with
-`:unknown_variable(name)`. A fallback is a list of texts and variables, which may be empty. Any other
-part in it fails with `:invalid_fallback(name)`, which names the variable that directly holds it.
+`:unknown_variable(name)`. A fallback is a list of texts and variables, which may be empty. Any
+other part in it fails with `:invalid_fallback(name)`, which names the variable that directly holds
+it.
 
-Reading the clipboard can prompt the user, so `variables()` lists the names in the snippet text, each
-once, in ASCII order. It includes those in fallbacks, and leaves out those that a link dropped.
+Reading the clipboard can prompt the user, so `variables()` lists the names in the snippet text,
+each once, in ASCII order. It includes those in fallbacks, and leaves out those that a link dropped.
 
 **The two outputs need agree only for values of one line,** since an editor indents a value of
 several lines in its own way.
 
 ### Wrapping whole lines
-The package can't know where a selection starts, so its first line never loses the `indent`. **If you
-pass whole lines as they are, the first is indented too far.** Their final line break also leaves a
-line of only white space, even with trimming.
+The package can't know where a selection starts, so its first line never loses the `indent`. **If
+you pass whole lines as they are, the first is indented too far.** Their final line break also
+leaves a line of only white space, even with trimming.
 
 So first narrow the range that you replace, to leave out the selection's leading white space and its
 final line break. Then pass that line's indentation as the `indent`:
@@ -266,7 +267,8 @@ These hold for every call that ends without a panic, with any parts, layout and 
 **Snippet text,** as it's read by the protocol's grammar
 - It's well formed, has exactly one final cursor, and has all of the snippet's stops, numbered 1, 2,
   3 and so on with no gap. Any variable in it has one of the names above.
-- A text or an option that has been escaped reads back as it was, and doesn't change what follows it.
+- A text or an option that has been escaped reads back as it was, and doesn't change what follows
+  it.
 
 **Plain text,** in bytes, UTF-16 units and code points
 - Its stops have those same numbers, and any names that the outermost snippet declared or exposed.
@@ -281,13 +283,14 @@ These hold for every call that ends without a panic, with any parts, layout and 
   spaces and tabs that end a line.
 
 The main claims are in snippets.stet. Their terms are defined in core/outline.stet,
-core/refusals.stet, core/grammar.stet and core/plain.stet, and trimming's in core/proofs/trimming.stet.
+core/refusals.stet, core/grammar.stet and core/plain.stet, and trimming's in
+core/proofs/trimming.stet.
 
 ## What's only tested
 Besides the cases that are written out, the tests try thousands of random snippets and layouts. They
-compare the outputs with a slow model, character for character, and read snippet text with a stand-in
-editor. Both that editor and core/grammar.stet are our own readings of the protocol. **No real editor
-was tried.**
+compare the outputs with a slow model, character for character, and read snippet text with a
+stand-in editor. Both that editor and core/grammar.stet are our own readings of the protocol. **No
+real editor was tried.**
 
 None of these is proved:
 - **The text itself is right,** with its options, values, fallbacks, indentation, tabs and line
@@ -299,14 +302,14 @@ None of these is proved:
 - **`variables()` lists the variables that are in the snippet text.**
 - **What a variable shows doesn't change the text around it,** such as which later tabs become
   spaces.
-- **A value arrives whole.** Every line of the selection is written, and the right ones are indented,
-  by the right text.
+- **A value arrives whole.** Every line of the selection is written, and the right ones are
+  indented, by the right text.
 - **Trimming removes the right spaces and tabs, and adds none.** Each output then has that text, and
   nothing is trimmed with the setting off.
 
 Nor is it proved that a call never panics, or that it ends. Some things are checked on every call,
-and would panic. For example, each stop has to have a place in the plain text, snippet text has to be
-UTF-8, and indexes have to be in range.
+and would panic. For example, each stop has to have a place in the plain text, snippet text has to
+be UTF-8, and indexes have to be in range.
 
 ## Size
 **These sizes hold for native builds.** A JavaScript or WebAssembly build has a much smaller stack,
@@ -320,7 +323,7 @@ takes half a second. Trimming two million lines adds about a second.
   come when the snippet is written out. So does a chain of a million that each mirror the next.
 - Plain text spells out every mirror, so a chain of defaults that each mirror the last one twice
   doubles it at each link. Snippet text stays short and quick, with any layout.
-- Plain text for a long chain of defaults that each mirror the next is costly, even with no doubling.
-  With 10,000, the text is 10 KB, but listing its mirrors takes 3 s and 1.9 GB.
+- Plain text for a long chain of defaults that each mirror the next is costly, even with no
+  doubling. With 10,000, the text is 10 KB, but listing its mirrors takes 3 s and 1.9 GB.
 - An inserted snippet is copied, so pass a long list of parts in one call. Adding 10,000 rows one at
   a time, each in a new snippet around the last, takes over 10 s.

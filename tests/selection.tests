@@ -1,5 +1,5 @@
 // The selection, whose later lines already have the file's indentation.
-import snippets { Layout, Part, Plain, Snippet, Unit }
+import snippets { Layout, Part, Snippet, Unit }
 import ./helpers { range, with_value }
 import ./recipes
 
